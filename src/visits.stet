@@ -1,0 +1,137 @@
+// Visits and sessions as the bookings server describes them, and the rules for which sessions suit
+// a family. Nothing here calls a server.
+import json { Json }
+
+pub type Id = Text where not it.is_empty(), "can't be empty"
+pub type Minutes = u32
+
+// A stretch of time, which doesn't include its end.
+pub data Period { start: Moment, end: Moment } where start < end, "must end after it starts"
+
+pub fn Period.covers(self, other: Period) -> Bool { @start <= other.start and other.end <= @end }
+
+pub fn Period.overlaps(self, other: Period) -> Bool { @start < other.end and other.start < @end }
+
+// A sitting in a visiting room. Each visit takes one table, and a seat for each visitor.
+pub data Session {
+  id: Id,
+  room: Text,
+  time: Period,
+  is_open: Bool,
+  free_tables: Size,
+  free_seats: Size,
+  allows_children: Bool,
+  access: List<Text>,
+}
+
+pub data Visitor { id: Id, is_child: Bool, accompanied_by: Id? }
+pub data Contact { name: Text, phone: Text? }
+
+// One of a resident's allowed visits.
+pub data Allowance { id: Id, valid: Period }
+
+// Where a visit was booked when the room closed.
+pub data Original { session: Id, start: Moment }
+
+pub type Status = confirmed | pending | withdrawn
+
+pub data Visit {
+  id: Id,
+  version: Int,  // changes whenever anything in the booking does
+  moves: Size,   // how many times it has changed session
+  status: Status,
+  session: Session,
+  original: Original,
+  resident: Id,
+  allowance: Allowance?,
+  contact: Contact,
+  visitors: List<Visitor>,
+  access_needs: List<Text>,
+  availability: List<Period>,
+  busy: List<Period>,  // other bookings of the resident or of a visitor
+  journey_minutes: Minutes,
+  times_canceled: Size,
+}
+
+pub Period is Json
+pub Session is Json
+pub Visit is Json
+
+// The present time, and how much warning a family needs before they set off for a new time.
+pub data Timing { now: Moment, notice: Duration }
+
+// Whether there's an adult, and each child's own accompanying adult is one of the visitors.
+pub fn Visit.has_its_adults(self) -> Bool {
+  @visitors.any(visitor => not visitor.is_child)
+    and @visitors.all(visitor => not visitor.is_child or @includes_adult(visitor.accompanied_by))
+}
+
+fn Visit.includes_adult(self, id: Id?) -> Bool {
+  @visitors.any(visitor => not visitor.is_child and id == visitor.id)
+}
+
+pub fn Visit.is_allowed_at(self, time: Period) -> Bool {
+  @allowance is some(allowance) and allowance.valid.covers(time)
+}
+
+fn Visit.is_free_at(self, time: Period) -> Bool {
+  @availability.any(period => period.covers(time)) and not @busy.any(busy => busy.overlaps(time))
+}
+
+// A family needs notice before they set off, unless they were coming at that time anyway.
+fn Visit.can_arrive_by(self, start: Moment, timing: Timing) -> Bool {
+  start > timing.now
+    and (start == @original.start or start - timing.now >= timing.notice + 1m * @journey_minutes)
+}
+
+fn Session.admits(self, visit: Visit) -> Bool {
+  @is_open
+    and (@allows_children or not visit.visitors.any(visitor => visitor.is_child))
+    and visit.access_needs.all(need => @access.has(need))
+}
+
+// Whether this family could have this session, if it had room for them.
+pub fn suits(visit: Visit, session: Session, timing: Timing) -> Bool {
+  // No child comes without their own adult, or to a session that's only for adults.
+  claim if result {
+    every child in visit.visitors {
+      if child.is_child {
+        session.allows_children and any adult in visit.visitors {
+          not adult.is_child and child.accompanied_by == adult.id
+        }
+      }
+    }
+  }
+
+  // The allowed visit that the booking already uses is good for the whole session.
+  claim if result {
+    visit.allowance is some(allowance)
+      and allowance.valid.start <= session.time.start
+      and session.time.end <= allowance.valid.end
+  }
+
+  // Nobody is sent to a room that's closed or that they can't use, or to a session that has begun.
+  claim if result { session.is_open and session.time.start > timing.now }
+  claim if result {
+    every need in visit.access_needs { session.access.has(need) }
+  }
+
+  // The family can stay from start to end, and nobody is expected elsewhere meanwhile.
+  claim if result {
+    any free in visit.availability {
+      free.start <= session.time.start and session.time.end <= free.end
+    }
+  }
+
+  claim if result {
+    every busy in visit.busy {
+      busy.end <= session.time.start or session.time.end <= busy.start
+    }
+  }
+
+  visit.is_free_at(session.time)
+    and visit.can_arrive_by(session.time.start, timing)
+    and visit.is_allowed_at(session.time)
+    and session.admits(visit)
+    and visit.has_its_adults()
+}
