@@ -1,0 +1,81 @@
+// Decides which family gets which session. Nothing here calls a server.
+import ./visits { Session, Timing, Visit, suits }
+
+// Only this module can make a Move, so every one that's sent has passed `suits`.
+pub type Move { pub readonly visit: Visit, pub readonly session: Session, timing: Timing }
+  claim suits(@visit, @session, @timing)
+
+// Sorts the families that were canceled most often first, and then those with the longest journeys.
+// The rest of the key only makes every run agree on the order.
+fn by_priority(visits: [Visit]) -> List<Visit> {
+  claim is_permutation(result, visits)
+  claim every later in 0..result.size {
+    every earlier in 0..later { not outranks(result[later], result[earlier]) }
+  }
+
+  visits.sorted_by(
+    visit => (
+      -Int(visit.times_canceled),
+      -Int(visit.journey_minutes),
+      visit.original.start,
+      visit.id[..],
+    )
+  )
+}
+
+spec fn outranks(a: Visit, b: Visit) -> Bool {
+  a.times_canceled > b.times_canceled
+    or (a.times_canceled == b.times_canceled and a.journey_minutes > b.journey_minutes)
+}
+
+fn has_room(session: Session, visit: Visit, moves: [Move]) -> Bool {
+  tables = moves.count(move => move.session.id == session.id)
+  seats =
+    moves.sum(move => if move.session.id == session.id { move.visit.visitors.size } else { 0 })
+  tables < session.free_tables and visit.visitors.size <= session.free_seats - seats
+}
+
+fn share_a_person(a: Visit, b: Visit) -> Bool {
+  a.resident == b.resident or a.visitors.any(one => b.visitors.any(other => one.id == other.id))
+}
+
+fn clashes(visit: Visit, session: Session, move: Move) -> Bool {
+  session.time.overlaps(move.session.time) and share_a_person(visit, move.visit)
+}
+
+// Whether this family can have this session, once these moves have been made.
+fn fits(visit: Visit, session: Session, moves: [Move], timing: Timing) -> Bool {
+  suits(visit, session, timing)
+    and has_room(session, visit, moves)
+    and not moves.any(move => clashes(visit, session, move))
+}
+
+fn distance(a: Moment, b: Moment) -> Duration {
+  if a < b { b - a } else { a - b }
+}
+
+// Returns the session that fits and is nearest to the family's original time.
+fn choose(visit: Visit, sessions: [Session], moves: [Move], timing: Timing) -> Session? {
+  claim if result is some(session) {
+    sessions.has(session) and fits(visit, session, moves, timing)
+  }
+
+  claim if result is none {
+    every session in sessions { not fits(visit, session, moves, timing) }
+  }
+
+  sessions
+    .filter(session => fits(visit, session, moves, timing))
+    .min_by(session => (distance(session.time.start, visit.original.start), session.time.start))
+}
+
+// Returns a move for each visit that can be placed, in order of priority.
+pub fn plan(visits: [Visit], sessions: [Session], timing: Timing) -> List<Move> {
+  var moves = List<Move>()
+  for visit in by_priority(visits) {
+    session = choose(visit, sessions, moves, timing) else continue
+    moves.push(Move { visit, session, timing })
+  }
+
+  moves
+}

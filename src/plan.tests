@@ -1,0 +1,59 @@
+import ./samples { adult, child, hours, march, session_on, usual_timing, visit_by }
+import ./visits { Original }
+
+// The plan as text, such as "ann:day3 bob:day4".
+fn planned(families: [Visit], sessions: [Session]) -> Text {
+  plan(families, sessions, usual_timing())
+    .map(move => "{move.visit.id}:{move.session.id}")
+    .join(" ")
+}
+
+test "earlier cancellations come first, and then the longer journey" {
+  families = [
+    visit_by("near"),
+    Visit { ..visit_by("far"), journey_minutes: 300 },
+    Visit { ..visit_by("once"), times_canceled: 1 },
+    Visit { ..visit_by("twice"), times_canceled: 2 },
+  ]
+  expect planned(families, [session_on(5), session_on(4), session_on(3)])
+    == "twice:day3 once:day4 far:day5"
+}
+
+test "a tie goes to the earlier visit, whatever order the server lists them in" {
+  morning = Visit { ..visit_by("zoe"), original: Original { session: "am", start: march(2, 9) } }
+  families = [visit_by("bob"), morning, visit_by("ann")]
+  sessions = [session_on(3), session_on(4)]
+  expect planned(families, sessions) == "zoe:day3 ann:day4"
+  expect planned(families.reversed(), sessions) == "zoe:day3 ann:day4"
+}
+
+test "a family gets the session nearest to their old time, or the earlier of two" {
+  visit = Visit { ..visit_by("ann"), original: Original { session: "old", start: march(10, 14) } }
+  expect planned([visit], [session_on(4), session_on(12)]) == "ann:day12"
+  expect planned([visit], [session_on(12), session_on(8)]) == "ann:day8"
+}
+
+test "a party isn't split to fill the last seats" {
+  three = Visit { ..visit_by("ann"), visitors: [adult("ann"), adult("al"), adult("amy")] }
+  two = Visit { ..visit_by("bob"), visitors: [adult("bob"), child("kit", "bob")] }
+  session = Session { ..session_on(3), free_tables: 3 }
+  expect planned([three, two, visit_by("cat")], [session]) == "ann:day3 cat:day3"
+}
+
+test "neither a resident nor a visitor is booked in two places at once" {
+  second = each(
+    Visit { ..visit_by("bob"), resident: "resident-ann" },
+    Visit { ..visit_by("bob"), visitors: [adult("bob"), adult("ann")] },
+  )
+  sessions = [
+    Session { ..session_on(3), free_tables: 2 },
+    Session { ..session_on(3), id: "overlapping", time: hours(3, 15, 17) },
+    Session { ..session_on(3), id: "next", time: hours(3, 16, 18) },
+  ]
+  expect planned([visit_by("ann"), second], sessions) == "ann:day3 bob:next"
+}
+
+test "there may be no visits, or no sessions" {
+  expect planned([], [session_on(3)]) == ""
+  expect planned([visit_by("ann")], []) == ""
+}
