@@ -54,8 +54,26 @@ fn distance(a: Moment, b: Moment) -> Duration {
   if a < b { b - a } else { a - b }
 }
 
-// Returns the session that fits and is nearest to the family's original time.
-fn choose(visit: Visit, sessions: [Session], moves: [Move], timing: Timing) -> Session? {
+// Returns the position of the first waiting family that would have no session left after this move,
+// but has one without it. If there's no such family, it returns how many are waiting.
+fn first_shut_out(move: Move, waiting: [Visit], sessions: [Session], moves: [Move]) -> Size {
+  after = moves + [move]
+  timing = move.timing
+  waiting.find_where(
+    other => not sessions.any(session => fits(other, session, after, timing))
+      and sessions.any(session => fits(other, session, moves, timing))
+  ) else waiting.size
+}
+
+// Returns the session that's nearest to the family's original time, but passes over one that's the
+// last chance of a family that's still waiting. If they all are, the lowest priority gives way.
+fn choose(
+  visit: Visit,
+  waiting: [Visit],
+  sessions: [Session],
+  moves: [Move],
+  timing: Timing,
+) -> Session? {
   claim if result is some(session) {
     sessions.has(session) and fits(visit, session, moves, timing)
   }
@@ -64,16 +82,26 @@ fn choose(visit: Visit, sessions: [Session], moves: [Move], timing: Timing) -> S
     every session in sessions { not fits(visit, session, moves, timing) }
   }
 
-  sessions
+  nearest_first = sessions
     .filter(session => fits(visit, session, moves, timing))
-    .min_by(session => (distance(session.time.start, visit.original.start), session.time.start))
+    .sorted_by(session => (distance(session.time.start, visit.original.start), session.time.start))
+
+  var best: Session? = none, most_spared = 0
+  for session in nearest_first {
+    spared = first_shut_out(Move { visit, session, timing }, waiting, sessions, moves)
+    if best is none or spared > most_spared { (best, most_spared) = (session, spared) }
+    if spared == waiting.size { break }
+  }
+
+  best
 }
 
 // Returns a move for each visit that can be placed, in order of priority.
 pub fn plan(visits: [Visit], sessions: [Session], timing: Timing) -> List<Move> {
+  queue = by_priority(visits)
   var moves = List<Move>()
-  for visit in by_priority(visits) {
-    session = choose(visit, sessions, moves, timing) else continue
+  for at, visit in queue {
+    session = choose(visit, queue[at + 1..], sessions, moves, timing) else continue
     moves.push(Move { visit, session, timing })
   }
 

@@ -57,3 +57,40 @@ test "there may be no visits, or no sessions" {
   expect planned([], [session_on(3)]) == ""
   expect planned([visit_by("ann")], []) == ""
 }
+
+test "a family that has a choice leaves the only accessible session to one that needs it" {
+  far = Visit { ..visit_by("far"), journey_minutes: 300 }
+  wheelchair = Visit { ..visit_by("wheelchair"), access_needs: ["step_free"] }
+  step_free = Session { ..session_on(3), access: ["step_free"] }
+  expect planned([far, wheelchair], [step_free, session_on(4)]) == "far:day4 wheelchair:day3"
+
+  // They don't give way if there's room for both, or if it would cost them their own visit.
+  expect planned([far, wheelchair], [Session { ..step_free, free_tables: 2 }, session_on(4)])
+    == "far:day3 wheelchair:day3"
+  expect planned([far, wheelchair], [step_free]) == "far:day3"
+}
+
+test "if every choice shuts a family out, it's the one with the lowest priority" {
+  families = [
+    Visit { ..visit_by("first"), times_canceled: 2 },
+    Visit { ..visit_by("second"), times_canceled: 1, availability: [hours(3, 0, 24)] },
+    Visit { ..visit_by("third"), availability: [hours(4, 0, 24)] },
+  ]
+  expect planned(families, [session_on(3), session_on(4)]) == "first:day4 second:day3"
+}
+
+test "a family that fits nowhere doesn't sway anyone's choice" {
+  families = [
+    Visit { ..visit_by("first"), times_canceled: 2 },
+    Visit { ..visit_by("nowhere"), times_canceled: 1, availability: [] },
+    Visit { ..visit_by("third"), availability: [hours(3, 0, 24)] },
+  ]
+  expect planned(families, [session_on(3), session_on(4)]) == "first:day4 third:day3"
+}
+
+test "a large plan fills every table" {
+  families = List.filled_by(300, n => Visit { ..visit_by("family{n}"), journey_minutes: u32(n) })
+  sessions =
+    List.filled_by(28, n => Session { ..session_on(3 + n), free_tables: 8, free_seats: 30 })
+  expect plan(families, sessions, usual_timing()).size == 28 * 8
+}
