@@ -60,6 +60,8 @@ pub Visit is Json
 // The present time, and how much warning a family needs before they set off for a new time.
 pub data Timing { now: Moment, notice: Duration }
 
+pub fn Visit.needs_moving(self) -> Bool { @status is not :withdrawn and not @session.is_open }
+
 // Whether there's an adult, and each child's own accompanying adult is one of the visitors.
 pub fn Visit.has_its_adults(self) -> Bool {
   @visitors.any(visitor => not visitor.is_child)

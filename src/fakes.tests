@@ -1,0 +1,56 @@
+// The servers as API.md describes them. They check the rules in NOTES.md at every call.
+import json
+import server/scenarios { FakeResponse, PeerRequest, Peers }
+import ./visits { Session, Visit }
+
+pub shared type Servers { pub visits: List<Visit> = [], pub sessions: List<Session> = [] }
+
+pub Servers is Peers {
+  fn respond(edit self, request: PeerRequest) -> FakeResponse {
+    expect request.header("authorization") == "Bearer {request.peer}-token"
+    match request.route {
+      ["GET", "closures", "C1"] => @closure()
+      ["POST", "closures", "C1", "visits", id, "move"] => @move(id, request)
+      else => FakeResponse { status: 404 }
+    }
+  }
+}
+
+pub fn Servers.open_with(edit self, families: [Visit], sessions: [Session]) {
+  (@visits, @sessions) = (copy families, copy sessions)
+}
+
+// Where each visit is booked, such as "ann:day3 bob:closed".
+pub fn Servers.placements(self) -> Text {
+  @visits.map(visit => "{visit.id}:{visit.session.id}").join(" ")
+}
+
+fn Servers.closure(self) -> FakeResponse {
+  reply = json.object().put("time_zone", "Europe/London").put("visits", @visits)
+  FakeResponse { body: reply.put("sessions", @sessions).finish() }
+}
+
+data Asked is json.Json { version: Int, session: Text, allowance: Text, visitors: List<Text> }
+
+fn Servers.move(edit self, id: Str, request: PeerRequest) -> FakeResponse {
+  asked = json.try_decode<Asked>(request.body) else panic("a move has all of its fields")
+  edit visit = @visits.first_where(each => each.id == id) else panic("the visit exists")
+  edit session =
+    @sessions.first_where(each => each.id == asked.session) else panic("the session exists")
+  if asked.version != visit.version { return FakeResponse { status: 409 } }
+
+  expect not visit.session.is_open and visit.status != :withdrawn   // A good booking is left alone.
+  expect visit.allowance?.id == asked.allowance                     // It uses one allowed visit.
+  expect asked.visitors == visit.visitors.map(each => "{each.id}")  // Nobody is left behind.
+
+  if not session.is_open or session.free_tables == 0 or session.free_seats < asked.visitors.size {
+    return FakeResponse { status: 409 }
+  }
+
+  session.free_tables -= 1
+  session.free_seats -= asked.visitors.size
+  visit.session = session
+  visit.version += 1
+  visit.moves += 1
+  FakeResponse {}
+}
