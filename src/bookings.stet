@@ -15,40 +15,33 @@ pub fn for_closure(closure_id: Id) -> Bookings {
   Bookings { api: service.with_retries(api), closure_id }
 }
 
-// A visit whose record can't be read. It's set aside, so that it doesn't hold up the others.
-pub data Unreadable { id: Id, problem: Text }
-
 pub data Closure {
   zone: zone.Zone,
-  visits: List<Visit>,
-  unreadable: List<Unreadable>,
+  // A record that can't be read is none here, so that it doesn't hold up the other families.
+  visits: Map<Id, Visit?>,
   sessions: List<Session>,
 }
 
 data ClosureReply is Json { time_zone: Text, visits: List<json.RawJson>, sessions: List<Session> }
 data Identified is Json { id: Id }
 
-fn has_repeats(ids: [Id]) -> Bool { Set.of(ids).size < ids.size }
-
 pub fn Bookings.closure(self) -> Closure fails error.Error {
   reply = @api.get_json<ClosureReply>("/closures/{@closure_id}")
   local_zone = tzdata.load(reply.time_zone)
     else fail error.other("there's no time zone named {reply.time_zone}")
 
-  var ids = List<Id>(), readable = List<Visit>(), unreadable = List<Unreadable>()
+  var by_id = Map<Id, Visit?>()
   for record in reply.visits {
     id = record.decode<Identified>().id catch e { fail error.other("a visit has no id: {e}") }
-    ids.push(id)
-    readable.push(record.decode<Visit>()) catch e {
-      unreadable.push(Unreadable { id, problem: "{e}" })
-    }
+    by_id[id] = json.try_decode<Visit>(record.text())
   }
 
-  if has_repeats(ids) or has_repeats(reply.sessions.map(session => session.id)) {
+  session_ids = Set.of(reply.sessions.map(session => session.id))
+  if by_id.size < reply.visits.size or session_ids.size < reply.sessions.size {
     fail error.other("a visit or a session is listed twice")
   }
 
-  Closure { zone: local_zone, visits: readable, unreadable, sessions: reply.sessions }
+  Closure { zone: local_zone, visits: by_id, sessions: reply.sessions }
 }
 
 data MoveRequest is Json { version: Int, session: Id, allowance: Id, visitors: List<Id> }
@@ -72,8 +65,15 @@ fn move_body(move: Move) -> Text {
   })
 }
 
+pub type MoveResult = accepted | refused | unconfirmed(problem: Text)
+
 // The request names the booking's version, so the server can't carry it out twice.
-pub fn Bookings.move(self, move: Move) fails error.Error {
-  body = move_body(move)
-  _ = @api.post("/closures/{@closure_id}/visits/{move.visit.id}/move", :json(body), :repeatable)
+pub fn Bookings.move(self, move: Move) -> MoveResult {
+  path: Url = "/closures/{@closure_id}/visits/{move.visit.id}/move"
+  _ = @api.post(path, :json(move_body(move)), :repeatable) catch e {
+    if e.code == "409" and e.had_no_effect() { return :refused }
+    return :unconfirmed(e.operator_message())
+  }
+
+  :accepted
 }

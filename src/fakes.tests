@@ -3,7 +3,16 @@ import json
 import server/scenarios { FakeResponse, PeerRequest, Peers }
 import ./visits { Session, Visit }
 
-pub shared type Servers { pub visits: List<Visit> = [], pub sessions: List<Session> = [] }
+pub shared type Servers {
+  pub visits: List<Visit> = [],
+  pub sessions: List<Session> = [],
+  // Moves that are refused for a reason that the program can't see, such as "ann:day3".
+  pub barred: List<Text> = [],
+  // What someone else does just before the next move arrives.
+  pub meanwhile: Interference? = none,
+}
+
+pub type Interference = takes_last_table(session: Size) | edits_booking(visit: Size)
 
 pub Servers is Peers {
   fn respond(edit self, request: PeerRequest) -> FakeResponse {
@@ -33,6 +42,12 @@ fn Servers.closure(self) -> FakeResponse {
 data Asked is json.Json { version: Int, session: Text, allowance: Text, visitors: List<Text> }
 
 fn Servers.move(edit self, id: Str, request: PeerRequest) -> FakeResponse {
+  match @meanwhile.take() {
+    some(:takes_last_table(at)) => @sessions[at].free_tables = 0
+    some(:edits_booking(at)) => @visits[at].version += 1
+    none => {}
+  }
+
   asked = json.try_decode<Asked>(request.body) else panic("a move has all of its fields")
   edit visit = @visits.first_where(each => each.id == id) else panic("the visit exists")
   edit session =
@@ -46,6 +61,8 @@ fn Servers.move(edit self, id: Str, request: PeerRequest) -> FakeResponse {
   if not session.is_open or session.free_tables == 0 or session.free_seats < asked.visitors.size {
     return FakeResponse { status: 409 }
   }
+
+  if @barred.has("{id}:{session.id}") { return FakeResponse { status: 409 } }
 
   session.free_tables -= 1
   session.free_seats -= asked.visitors.size

@@ -5,8 +5,8 @@
 import cli
 import io
 import ./bookings
-import ./plan
-import ./visits { Id, Timing }
+import ./moving
+import ./visits { Id }
 
 // Rebooks the family visits that a room's closure displaced.
 data Options {
@@ -29,9 +29,6 @@ fn main() -> u8 {
     return io.report(exit_not_started, "rebook: can't read the closure, so nothing was done: {e}")
   }
 
-  timing = Timing { now: Clock.now(), notice: options.notice }
-  waiting = closure.visits.filter(visit => visit.needs_moving())
-  for move in plan.plan(waiting, closure.sessions, timing) { server.move(move) }
-
+  _ = moving.move_all(server, closure, options.notice)
   0
 }

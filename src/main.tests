@@ -1,7 +1,7 @@
 // These tests run the real main against fake servers, on a simulated network and clock.
 import json
 import server/scenarios {
-  Behavior, Peers, checkpoint, peer_address, run_command, set_peer, set_peer_behavior,
+  Behavior, PeerResponse, Peers, checkpoint, peer_address, run_command, set_peer, set_peer_behavior,
 }
 import ./fakes { Servers }
 import ./samples { adult, child, session_on, visit_by }
@@ -36,6 +36,54 @@ test "--notice keeps a family out of a session that's too soon" {
   with_closure([visit_by("ann")], [session_on(3), session_on(4)], () => {
     expect run_command("C1 --notice 72h").exit_code == 0
     expect Peers.placements() == "ann:day4"
+  })
+}
+
+// ## Moves that go wrong
+
+fn ann_and_bob() -> List<Visit> { [visit_by("ann"), visit_by("bob")] }
+
+test "a family whose table was just taken keeps their place in the queue" {
+  with_closure(ann_and_bob(), [session_on(3), session_on(4)], () => {
+    Peers.meanwhile = :takes_last_table(0)
+    _ = run_command("C1")
+    expect Peers.placements() == "ann:day4 bob:closed"
+  })
+}
+
+test "a booking that was just edited still gets its first choice" {
+  with_closure(ann_and_bob(), [session_on(3), session_on(4)], () => {
+    Peers.meanwhile = :edits_booking(0)
+    _ = run_command("C1")
+    expect Peers.placements() == "ann:day3 bob:day4"
+  })
+}
+
+test "a session that refuses one family goes to another" {
+  with_closure(ann_and_bob(), [session_on(3), session_on(4)], () => {
+    Peers.barred = ["ann:day3"]
+    _ = run_command("C1")
+    expect Peers.placements() == "ann:day4 bob:day3"
+  })
+}
+
+test "a family that's refused five times is left for staff" {
+  sessions = List.filled_by(8, n => session_on(3 + n))
+  with_closure(ann_and_bob(), sessions, () => {
+    Peers.barred = sessions.map(session => "ann:{session.id}")
+    since = checkpoint()
+    _ = run_command("C1")
+    expect since.outgoing_calls("POST /closures/C1/visits/ann").size == 5
+    expect Peers.placements() == "ann:closed bob:day3"
+  })
+}
+
+test "a place is kept for a move that went unanswered, and the others go ahead" {
+  with_closure(ann_and_bob(), [session_on(3), session_on(4)], () => {
+    response = each(PeerResponse.stall, :drop, :status(500), :status(429), :status(403))
+    set_peer_behavior("bookings", Behavior { path: "/closures/C1/visits/ann/move", response })
+    _ = run_command("C1")
+    expect Peers.placements() == "ann:closed bob:day4"
   })
 }
 

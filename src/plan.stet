@@ -1,9 +1,15 @@
 // Decides which family gets which session. Nothing here calls a server.
-import ./visits { Session, Timing, Visit, suits }
+import ./visits { Id, Session, Timing, Visit, suits }
 
 // Only this module can make a Move, so every one that's sent has passed `suits`.
 pub type Move { pub readonly visit: Visit, pub readonly session: Session, timing: Timing }
   claim suits(@visit, @session, @timing)
+
+// A move that the server turned down. It may be worth asking again once the booking has changed.
+pub data Refusal { visit: Id, version: Int, session: Id }
+
+// What a plan has to work with.
+pub data Openings { sessions: List<Session>, refusals: List<Refusal> = [], timing: Timing }
 
 // Sorts the families that were canceled most often first, and then those with the longest journeys.
 // The rest of the key only makes every run agree on the order.
@@ -43,52 +49,51 @@ fn clashes(visit: Visit, session: Session, move: Move) -> Bool {
   session.time.overlaps(move.session.time) and share_a_person(visit, move.visit)
 }
 
+fn Openings.was_refused(self, visit: Visit, session: Session) -> Bool {
+  @refusals.any(
+    refusal => refusal.visit == visit.id
+      and refusal.version == visit.version
+      and refusal.session == session.id
+  )
+}
+
 // Whether this family can have this session, once these moves have been made.
-fn fits(visit: Visit, session: Session, moves: [Move], timing: Timing) -> Bool {
-  suits(visit, session, timing)
+fn Openings.fits(self, visit: Visit, session: Session, moves: [Move]) -> Bool {
+  suits(visit, session, @timing)
     and has_room(session, visit, moves)
     and not moves.any(move => clashes(visit, session, move))
+    and not @was_refused(visit, session)
+}
+
+fn Openings.has_place_for(self, visit: Visit, moves: [Move]) -> Bool {
+  @sessions.any(session => @fits(visit, session, moves))
+}
+
+// Returns the position of the first waiting family that would have no session left after this move,
+// but has one without it. If there's no such family, it returns how many are waiting.
+fn Openings.first_shut_out(self, move: Move, waiting: [Visit], moves: [Move]) -> Size {
+  after = moves + [move]
+  waiting.find_where(other => not @has_place_for(other, after) and @has_place_for(other, moves))
+    else waiting.size
 }
 
 fn distance(a: Moment, b: Moment) -> Duration {
   if a < b { b - a } else { a - b }
 }
 
-// Returns the position of the first waiting family that would have no session left after this move,
-// but has one without it. If there's no such family, it returns how many are waiting.
-fn first_shut_out(move: Move, waiting: [Visit], sessions: [Session], moves: [Move]) -> Size {
-  after = moves + [move]
-  timing = move.timing
-  waiting.find_where(
-    other => not sessions.any(session => fits(other, session, after, timing))
-      and sessions.any(session => fits(other, session, moves, timing))
-  ) else waiting.size
-}
-
 // Returns the session that's nearest to the family's original time, but passes over one that's the
 // last chance of a family that's still waiting. If they all are, the lowest priority gives way.
-fn choose(
-  visit: Visit,
-  waiting: [Visit],
-  sessions: [Session],
-  moves: [Move],
-  timing: Timing,
-) -> Session? {
-  claim if result is some(session) {
-    sessions.has(session) and fits(visit, session, moves, timing)
-  }
+fn Openings.choose(self, visit: Visit, waiting: [Visit], moves: [Move]) -> Session? {
+  claim if result is some(session) { @sessions.has(session) and @fits(visit, session, moves) }
+  claim if result is none { not @has_place_for(visit, moves) }
 
-  claim if result is none {
-    every session in sessions { not fits(visit, session, moves, timing) }
-  }
-
-  nearest_first = sessions
-    .filter(session => fits(visit, session, moves, timing))
+  nearest_first = @sessions
+    .filter(session => @fits(visit, session, moves))
     .sorted_by(session => (distance(session.time.start, visit.original.start), session.time.start))
 
   var best: Session? = none, most_spared = 0
   for session in nearest_first {
-    spared = first_shut_out(Move { visit, session, timing }, waiting, sessions, moves)
+    spared = @first_shut_out(Move { visit: copy visit, session, timing: @timing }, waiting, moves)
     if best is none or spared > most_spared { (best, most_spared) = (session, spared) }
     if spared == waiting.size { break }
   }
@@ -97,12 +102,12 @@ fn choose(
 }
 
 // Returns a move for each visit that can be placed, in order of priority.
-pub fn plan(visits: [Visit], sessions: [Session], timing: Timing) -> List<Move> {
+pub fn plan(visits: [Visit], openings: Openings) -> List<Move> {
   queue = by_priority(visits)
   var moves = List<Move>()
   for at, visit in queue {
-    session = choose(visit, queue[at + 1..], sessions, moves, timing) else continue
-    moves.push(Move { visit, session, timing })
+    session = openings.choose(visit, queue[at + 1..], moves) else continue
+    moves.push(Move { visit, session, timing: openings.timing })
   }
 
   moves

@@ -2,8 +2,8 @@ import ./samples { adult, child, hours, march, session_on, usual_timing, visit_b
 import ./visits { Original }
 
 // The plan as text, such as "ann:day3 bob:day4".
-fn planned(families: [Visit], sessions: [Session]) -> Text {
-  plan(families, sessions, usual_timing())
+fn planned(families: [Visit], sessions: [Session], refusals: [Refusal] = []) -> Text {
+  plan(families, Openings { sessions, refusals, timing: usual_timing() })
     .map(move => "{move.visit.id}:{move.session.id}")
     .join(" ")
 }
@@ -53,6 +53,13 @@ test "neither a resident nor a visitor is booked in two places at once" {
   expect planned([visit_by("ann"), second], sessions) == "ann:day3 bob:next"
 }
 
+test "a refusal rules out one session, for one version of one booking" {
+  sessions = [session_on(3), session_on(4)]
+  refusals = [Refusal { visit: "ann", version: 1, session: "day3" }]
+  expect planned([visit_by("ann"), visit_by("bob")], sessions, refusals) == "ann:day4 bob:day3"
+  expect planned([Visit { ..visit_by("ann"), version: 2 }], sessions, refusals) == "ann:day3"
+}
+
 test "there may be no visits, or no sessions" {
   expect planned([], [session_on(3)]) == ""
   expect planned([visit_by("ann")], []) == ""
@@ -92,5 +99,5 @@ test "a large plan fills every table" {
   families = List.filled_by(300, n => Visit { ..visit_by("family{n}"), journey_minutes: u32(n) })
   sessions =
     List.filled_by(28, n => Session { ..session_on(3 + n), free_tables: 8, free_seats: 30 })
-  expect plan(families, sessions, usual_timing()).size == 28 * 8
+  expect plan(families, Openings { sessions, timing: usual_timing() }).size == 28 * 8
 }

@@ -1,0 +1,95 @@
+// Carries out a plan, and makes a new one whenever a move doesn't go through.
+import ./bookings { Bookings, Closure }
+import ./plan { Move, Openings, Refusal }
+import ./visits { Id, Timing, Visit }
+
+// After this many, a person is likelier to get somewhere than another try is.
+const max_refusals = 5
+
+// Why this run didn't move a visit.
+pub type Setback = no_session | refused | unconfirmed(problem: Text) | not_tried
+
+// A displaced visit, as it was last listed. `visit` is none if its record couldn't be read.
+pub data Displaced { id: Id, visit: Visit?, setback: Setback? }
+
+type Progress {
+  // Every visit that has been listed, even if a later list leaves it out.
+  listed: Map<Id, Visit?> = Map(),
+  setbacks: Map<Id, Setback> = Map(),
+  refusals: List<Refusal> = [],
+}
+
+fn Progress.refusals_of(self, id: Id) -> Size { @refusals.count(refusal => refusal.visit == id) }
+
+fn Progress.is_in_doubt(self, id: Id) -> Bool { @setbacks.get(id) is some(:unconfirmed(_)) }
+
+// Plans for the visits that still need moving, and notes why each would stay if the run ended now.
+fn Progress.next_moves(edit self, closure: Closure, timing: Timing) -> List<Move> {
+  var waiting = List<Visit>()
+  for id, record in closure.visits {
+    @listed[id] = record
+    if record is some(visit) and visit.needs_moving() and @refusals_of(id) < max_refusals {
+      waiting.push(visit)
+    }
+  }
+
+  // A move that's in doubt may still happen, so its family stays in the plan to keep them a place.
+  moves = plan.plan(waiting, Openings { sessions: closure.sessions, refusals: @refusals, timing })
+
+  for visit in waiting {
+    if @is_in_doubt(visit.id) { continue }
+    @setbacks[visit.id] = if moves.any(move => move.visit.id == visit.id) {
+      :not_tried
+    } else if @refusals_of(visit.id) > 0 {
+      :refused
+    } else {
+      :no_session
+    }
+  }
+
+  moves.filter(move => not @is_in_doubt(move.visit.id))
+}
+
+// Returns whether the server accepted the move.
+fn Progress.make_move(edit self, server: Bookings, move: Move) -> Bool {
+  visit = move.visit
+  match server.move(move) {
+    :accepted => {
+      _ = @setbacks.swap_remove(visit.id)
+      return true
+    }
+    :refused => {
+      @refusals.push(Refusal { visit: visit.id, version: visit.version, session: move.session.id })
+      @setbacks[visit.id] = :refused
+    }
+    :unconfirmed(problem) => @setbacks[visit.id] = :unconfirmed(problem)
+  }
+
+  false
+}
+
+// Stops at the first move that isn't accepted, since the later ones could take that family's other
+// choices. Returns whether they were all accepted.
+fn Progress.make_moves(edit self, server: Bookings, moves: [Move]) -> Bool {
+  for move in moves {
+    if not @make_move(server, move) { return false }
+  }
+
+  true
+}
+
+// Moves as many visits as it can, and returns every displaced visit, moved or not.
+pub fn move_all(server: Bookings, first: Closure, notice: Duration) -> List<Displaced> {
+  var progress = Progress {}, closure = copy first
+  loop {
+    moves = progress.next_moves(closure, Timing { now: Clock.now(), notice })
+    if progress.make_moves(server, moves) { break }
+
+    closure = server.closure() catch e {
+      Log.line("rebook: can't read the closure again, so no more visits will be moved: {e}")
+      break
+    }
+  }
+
+  progress.listed.map((id, visit) => Displaced { id, visit, setback: progress.setbacks.get(id) })
+}
