@@ -95,22 +95,13 @@ fn Session.admits(self, visit: Visit) -> Bool {
 // Whether this family could have this session, if it had room for them.
 pub fn suits(visit: Visit, session: Session, timing: Timing) -> Bool {
   // No child comes without their own adult, or to a session that's only for adults.
-  claim if result {
-    every child in visit.visitors {
-      if child.is_child {
-        session.allows_children and any adult in visit.visitors {
-          not adult.is_child and child.accompanied_by == adult.id
-        }
-      }
-    }
+  claim if result { children_are_accompanied(visit) }
+  claim if result and not session.allows_children {
+    every visitor in visit.visitors { not visitor.is_child }
   }
 
   // The allowed visit that the booking already uses is good for the whole session.
-  claim if result {
-    visit.allowance is some(allowance)
-      and allowance.valid.start <= session.time.start
-      and session.time.end <= allowance.valid.end
-  }
+  claim if result { uses_its_allowance(visit, session) }
 
   // Nobody is sent to a room that's closed or that they can't use, or to a session that has begun.
   claim if result { session.is_open and session.time.start > timing.now }
@@ -136,4 +127,48 @@ pub fn suits(visit: Visit, session: Session, timing: Timing) -> Bool {
     and visit.is_allowed_at(session.time)
     and session.admits(visit)
     and visit.has_its_adults()
+}
+
+// Why a visit has no new time that its family may be given.
+pub type Obstacle = lacks_adult | no_allowance | room_closed | room_reopened | awaiting_approval
+
+pub type Standing = confirmed | withdrawn | unsettled(Obstacle)
+
+// This goes by the server's record alone, so it doesn't matter who made the move, or in which run.
+pub fn Visit.standing(self) -> Standing {
+  claim (result is :confirmed) == has_confirmed_new_time(self)
+  claim (result is :withdrawn) == (@status is :withdrawn)
+
+  if @status is :withdrawn { return :withdrawn }
+  if not @has_its_adults() { return :unsettled(:lacks_adult) }
+  if @allowance is none { return :unsettled(:no_allowance) }
+  if not @session.is_open { return :unsettled(:room_closed) }
+  if not @is_allowed_at(@session.time) { return :unsettled(:no_allowance) }
+  if @session.id == @original.session { return :unsettled(:room_reopened) }
+  if @status is :pending { return :unsettled(:awaiting_approval) }
+  :confirmed
+}
+
+// What has to be true of a booking before its family is told about it.
+pub spec fn has_confirmed_new_time(visit: Visit) -> Bool {
+  visit.status is :confirmed
+    and visit.session.is_open
+    and visit.session.id != visit.original.session
+    and uses_its_allowance(visit, visit.session)
+    and children_are_accompanied(visit)
+    and any visitor in visit.visitors { not visitor.is_child }
+}
+
+pub spec fn uses_its_allowance(visit: Visit, session: Session) -> Bool {
+  visit.allowance is some(allowance)
+    and allowance.valid.start <= session.time.start
+    and session.time.end <= allowance.valid.end
+}
+
+pub spec fn children_are_accompanied(visit: Visit) -> Bool {
+  every child in visit.visitors {
+    if child.is_child {
+      any adult in visit.visitors { not adult.is_child and child.accompanied_by == adult.id }
+    }
+  }
 }

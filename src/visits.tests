@@ -62,3 +62,18 @@ test "another room at the same time needs no notice, until it has begun" {
   expect suits(visit_by("ann"), session_on(2), Timing { now: march(2, 13), notice: 24h })
   expect not suits(visit_by("ann"), session_on(2), Timing { now: march(2, 14), notice: 0s })
 }
+
+test "a booking is only confirmed if everything about it is in order" {
+  moved = Visit { ..visit_by("ann"), session: session_on(5) }
+  expect moved.standing() == :confirmed
+  expect visit_by("ann").standing() == :unsettled(:room_closed)
+  expect Visit { ..moved, status: :withdrawn }.standing() == :withdrawn
+  expect Visit { ..moved, status: :pending }.standing() == :unsettled(:awaiting_approval)
+  expect Visit { ..moved, visitors: [child("kit", "ann")] }.standing() == :unsettled(:lacks_adult)
+
+  allowance: Allowance? = each(none, some(Allowance { id: "expired", valid: hours(2, 0, 24) }))
+  expect Visit { ..moved, allowance }.standing() == :unsettled(:no_allowance)
+
+  reopened = Session { ..visit_by("ann").session, is_open: true }
+  expect Visit { ..moved, session: reopened }.standing() == :unsettled(:room_reopened)
+}
