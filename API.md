@@ -49,6 +49,10 @@ A visit takes one table, and one seat for each visitor. It has these fields:
 | `journey_minutes` | The journey to the prison, one way |
 | `times_canceled` | How many of this family's visits were canceled before this closure |
 
+### `GET /closures/{closure}/visits/{visit}`
+
+One visit as it is now. A family is only told what this returns.
+
 ### `POST /closures/{closure}/visits/{visit}/move`
 
 ```json
@@ -56,3 +60,17 @@ A visit takes one table, and one seat for each visitor. It has these fields:
 ```
 
 **In one step,** the server moves the existing booking to the session, with these visitors and on the same allowance, and raises its `version` and `moves`. It answers 200. If `version` isn't the current one, or the session can't take the visit, it changes nothing and answers 409. So a request that's repeated or arrives late can't move a visit twice.
+
+## The message server
+
+### `PUT /messages/{id}`
+
+```json
+{"to": "+447700900123", "text": "Sorry, your visit on …"}
+```
+
+Sends the message, **unless it already has one with this id**, whatever that one said. Either way it answers with a 2xx and the same body as below. It has to remember an id until the visit is over. The id is the visit's `id`, a hyphen and its `moves`.
+
+### `GET /messages/{id}`
+
+`{"status": "queued"}`, where the status is `queued`, `delivered` or `failed`. It's 404 if there's no such message.

@@ -44,6 +44,14 @@ pub fn Bookings.closure(self) -> Closure fails error.Error {
   Closure { zone: local_zone, visits: by_id, sessions: reply.sessions }
 }
 
+pub fn Bookings.visit(self, id: Id) -> Visit fails error.Error {
+  claim if succeeds { result.id == id }
+
+  visit = @api.get_json<Visit>("/closures/{@closure_id}/visits/{id}")
+  if visit.id != id { fail error.other("the server answered with another visit") }
+  visit
+}
+
 data MoveRequest is Json { version: Int, session: Id, allowance: Id, visitors: List<Id> }
 
 fn move_body(move: Move) -> Text {

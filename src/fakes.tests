@@ -1,5 +1,6 @@
 // The servers as API.md describes them. They check the rules in NOTES.md at every call.
 import json
+import tzdata
 import server/scenarios { FakeResponse, PeerRequest, Peers }
 import ./visits { Session, Visit }
 
@@ -10,16 +11,22 @@ pub shared type Servers {
   pub barred: List<Text> = [],
   // What someone else does just before the next move arrives.
   pub meanwhile: Interference? = none,
+  pub messages: Map<Text, Message> = Map(),
 }
+
+pub data Message is json.Json { to: Text, text: Text }
 
 pub type Interference = takes_last_table(session: Size) | edits_booking(visit: Size)
 
 pub Servers is Peers {
   fn respond(edit self, request: PeerRequest) -> FakeResponse {
     expect request.header("authorization") == "Bearer {request.peer}-token"
-    match request.route {
-      ["GET", "closures", "C1"] => @closure()
-      ["POST", "closures", "C1", "visits", id, "move"] => @move(id, request)
+    match (request.peer[..], request.route[..]) {
+      ("bookings", ["GET", "closures", "C1"]) => @closure()
+      ("bookings", ["GET", "closures", "C1", "visits", id]) => @visit(id)
+      ("bookings", ["POST", "closures", "C1", "visits", id, "move"]) => @move(id, request)
+      ("messages", ["GET", "messages", id]) => @delivery(id)
+      ("messages", ["PUT", "messages", id]) => @send(id, request)
       else => FakeResponse { status: 404 }
     }
   }
@@ -34,9 +41,21 @@ pub fn Servers.placements(self) -> Text {
   @visits.map(visit => "{visit.id}:{visit.session.id}").join(" ")
 }
 
+// The phones that have been sent a message, in alphabetical order.
+pub fn Servers.recipients(self) -> Text {
+  @messages.map((_, message) => message.to).sorted().join(" ")
+}
+
+// ## The bookings server
+
 fn Servers.closure(self) -> FakeResponse {
   reply = json.object().put("time_zone", "Europe/London").put("visits", @visits)
   FakeResponse { body: reply.put("sessions", @sessions).finish() }
+}
+
+fn Servers.visit(self, id: Str) -> FakeResponse {
+  visit = @visits.first_where(each => each.id == id) else return FakeResponse { status: 404 }
+  FakeResponse { body: json.encode(visit) }
 }
 
 data Asked is json.Json { version: Int, session: Text, allowance: Text, visitors: List<Text> }
@@ -70,4 +89,31 @@ fn Servers.move(edit self, id: Str, request: PeerRequest) -> FakeResponse {
   visit.version += 1
   visit.moves += 1
   FakeResponse {}
+}
+
+// ## The message server
+
+fn Servers.delivery(self, id: Str) -> FakeResponse {
+  if not @messages.has(id) { return FakeResponse { status: 404 } }
+  FakeResponse { body: `{"status":"delivered"}` }
+}
+
+fn Servers.send(edit self, id: Str, request: PeerRequest) -> FakeResponse {
+  if @messages.has(id) { return @delivery(id) }
+  message = json.try_decode<Message>(request.body) else panic("a message has all of its fields")
+
+  // The family is told just what the bookings server has confirmed.
+  visit = @visits.first_where(each => each.contact.phone == message.to)
+    else panic("the phone is a family's")
+  london = tzdata.load("Europe/London") else panic("that's a zone")
+  expect visit.status == :confirmed and visit.session.is_open
+  expect message.text.contains(
+    london.format("confirmed for %a %-d %b %Y at %H:%M", visit.session.time.start)
+  )
+
+  // Nor have they had the same notice under another id.
+  expect not @messages.any((_, earlier) => earlier == message)
+
+  @messages[id] = message
+  FakeResponse { ..@delivery(id), status: 201 }
 }

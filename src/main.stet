@@ -1,11 +1,13 @@
 // rebook [--notice TIME] CLOSURE
 //
-// Moves the visits that a closure displaced. BOOKINGS_URL and BOOKINGS_TOKEN name the bookings
-// server.
+// Moves the visits that a closure displaced, and tells the families. BOOKINGS_URL and
+// BOOKINGS_TOKEN name the bookings server, and MESSAGES_URL and MESSAGES_TOKEN the message server.
 import cli
 import io
 import ./bookings
+import ./messages
 import ./moving
+import ./telling
 import ./visits { Id }
 
 // Rebooks the family visits that a room's closure displaced.
@@ -21,7 +23,7 @@ const exit_not_started: u8 = 3
 
 fn main() -> u8 {
   options = cli.read<Options>("rebook") catch e { return cli.report(e) }
-  server = bookings.for_closure(options.closure) catch e {
+  (server, messenger) = (bookings.for_closure(options.closure), messages.from_env()) catch e {
     return io.report(exit_bad_setting, "rebook: {e}")
   }
 
@@ -29,6 +31,8 @@ fn main() -> u8 {
     return io.report(exit_not_started, "rebook: can't read the closure, so nothing was done: {e}")
   }
 
-  _ = moving.move_all(server, closure, options.notice)
+  // Every place is secured before any message goes, so a slow message can't cost a family theirs.
+  displaced = moving.move_all(server, closure, options.notice)
+  _ = telling.tell_all(server, messenger, displaced, closure.zone)
   0
 }

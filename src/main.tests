@@ -2,6 +2,7 @@
 import json
 import server/scenarios {
   Behavior, PeerResponse, Peers, checkpoint, peer_address, run_command, set_peer, set_peer_behavior,
+  wait,
 }
 import ./fakes { Servers }
 import ./samples { adult, child, session_on, visit_by }
@@ -12,7 +13,12 @@ with Peers = Servers {}
 
 fn with_closure(families: [Visit], sessions: [Session], story: fn()) {
   Peers.open_with(families, sessions)
-  variables: [Str] = ["BOOKINGS_URL={peer_address("bookings")}", "BOOKINGS_TOKEN=bookings-token"]
+  variables: [Str] = [
+    "BOOKINGS_URL={peer_address("bookings")}",
+    "BOOKINGS_TOKEN=bookings-token",
+    "MESSAGES_URL={peer_address("messages")}",
+    "MESSAGES_TOKEN=messages-token",
+  ]
   scenarios.run(main, autostart: false, settings: variables, story)
 }
 
@@ -87,12 +93,84 @@ test "a place is kept for a move that went unanswered, and the others go ahead" 
   })
 }
 
+// ## Telling families
+
+test "only a family that was moved is told, and a second run changes and sends nothing" {
+  with_closure(ann_and_bob(), [session_on(3)], () => {
+    _ = run_command("C1")
+    expect Peers.recipients() == "phone-ann"
+
+    Peers.visits[0].version += 1
+    since = checkpoint()
+    _ = run_command("C1")
+    expect since.outgoing_calls("POST").is_empty() and since.outgoing_calls("PUT").is_empty()
+  })
+}
+
+test "a move that awaits approval is only announced once it's approved" {
+  with_closure([Visit { ..visit_by("ann"), status: :pending }], [session_on(3)], () => {
+    _ = run_command("C1")
+    expect Peers.placements() == "ann:day3" and Peers.recipients() == ""
+
+    Peers.visits[0].status = :confirmed
+    _ = run_command("C1")
+    expect Peers.recipients() == "phone-ann"
+  })
+}
+
+test "a server that accepts a move but doesn't make it gets nobody told" {
+  with_closure([visit_by("ann")], [session_on(3)], () => {
+    behavior = Behavior { path: "/closures/C1/visits/ann/move", response: :status(200), body: "" }
+    set_peer_behavior("bookings", behavior)
+    _ = run_command("C1")
+    expect Peers.placements() == "ann:closed" and Peers.recipients() == ""
+  })
+}
+
+test "a move whose reply is lost is found and announced" {
+  with_closure([visit_by("ann")], [session_on(3), session_on(4)], () => {
+    set_peer_behavior("bookings", Behavior { path: "/closures/C1/visits/ann/move", delay: 20s })
+    _ = run_command("C1")
+    expect Peers.placements() == "ann:day3" and Peers.recipients() == "phone-ann"
+  })
+}
+
+test "a family whose new room closes too is moved again, and gets a new notice" {
+  with_closure([visit_by("ann")], [session_on(3), session_on(4)], () => {
+    _ = run_command("C1")
+    Peers.sessions[0].is_open = false
+    Peers.visits[0].session.is_open = false
+    _ = run_command("C1")
+    expect Peers.placements() == "ann:day4" and Peers.recipients() == "phone-ann phone-ann"
+  })
+}
+
+test "a later run sends what the message server missed, unless the visit has begun" {
+  with_closure(ann_and_bob(), [session_on(3), session_on(4)], () => {
+    set_peer("messages", :down)
+    _ = run_command("C1")
+    expect Peers.placements() == "ann:day3 bob:day4" and Peers.recipients() == ""
+
+    set_peer("messages", :ok)
+    wait(54h)
+    _ = run_command("C1")
+    expect Peers.recipients() == "phone-bob"
+  })
+}
+
 // ## Runs that can't start
 
 test "a mistake in the command line or a setting exits with 2" {
   with_closure([], [], () => {
     expect run_command(
-      each("", "''", "C1 --notice soon", "C1 --notice -1h", "BOOKINGS_URL=nowhere C1")
+      each(
+        "",
+        "''",
+        "C1 --notice soon",
+        "C1 --notice -1h",
+        "BOOKINGS_URL=nowhere C1",
+        "MESSAGES_TOKEN= C1",
+      )
     ).exit_code == 2
   })
 }

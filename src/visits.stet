@@ -27,6 +27,12 @@ pub data Session {
 pub data Visitor { id: Id, is_child: Bool, accompanied_by: Id? }
 pub data Contact { name: Text, phone: Text? }
 
+// A blank phone number is as good as none.
+pub fn Contact.number(self) -> Str? {
+  phone = try @phone
+  if phone.is_blank() { none } else { phone }
+}
+
 // One of a resident's allowed visits.
 pub data Allowance { id: Id, valid: Period }
 

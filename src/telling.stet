@@ -1,0 +1,64 @@
+// Tells each family whose new time is confirmed, and finds out how far each of the others got.
+import tasks
+import zone { Zone }
+import ./bookings { Bookings }
+import ./messages { Delivery, Messages }
+import ./moving { Displaced }
+import ./visits { Visit, has_confirmed_new_time }
+
+// Enough that a server that hangs doesn't hold up the call list for long.
+const families_at_once = 8
+
+// What became of the notice of a confirmed time.
+pub type Reach =
+  | sent(Delivery)
+  | perhaps_sent(problem: Text)
+  | not_sent(problem: Text)
+  | no_phone
+  | too_late
+
+pub type Outcome =
+  | rebooked(Visit, Reach)
+  | unsettled(Visit, visits.Obstacle)
+  | withdrawn(Visit)
+  | unchecked(problem: Text)
+
+pub data Family { displaced: Displaced, outcome: Outcome }
+
+fn send_once(messenger: Messages, visit: Visit, local: Zone) -> Reach {
+  proved require has_confirmed_new_time(visit)
+
+  earlier = messenger.delivery(visit) catch e { return :not_sent(e.operator_message()) }
+  if earlier is some(delivery) { return :sent(delivery) }
+
+  if visit.session.time.start <= Clock.now() { return :too_late }
+  phone = visit.contact.number() else return :no_phone
+  delivery = messenger.send(visit, phone, local) catch e {
+    problem = e.operator_message()
+    return if e.had_no_effect() { :not_sent(problem) } else { :perhaps_sent(problem) }
+  }
+
+  :sent(delivery)
+}
+
+// The booking is read again here, so what's said never rests on what a move was meant to do.
+fn tell(server: Bookings, messenger: Messages, displaced: Displaced, local: Zone) -> Outcome {
+  visit = server.visit(displaced.id) catch e { return :unchecked(e.operator_message()) }
+  match visit.standing() {
+    :confirmed => :rebooked(visit, send_once(messenger, visit, local))
+    :unsettled(obstacle) => :unsettled(visit, obstacle)
+    :withdrawn => :withdrawn(visit)
+  }
+}
+
+pub fn tell_all(
+  server: Bookings,
+  messenger: Messages,
+  all: [Displaced],
+  local: Zone,
+) -> List<Family> {
+  tasks.map(all, max_tasks: families_at_once, displaced => Family {
+    displaced,
+    outcome: tell(server, messenger, displaced, local),
+  })
+}
