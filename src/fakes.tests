@@ -12,6 +12,10 @@ pub shared type Servers {
   // What someone else does just before the next move arrives.
   pub meanwhile: Interference? = none,
   pub messages: Map<Text, Message> = Map(),
+  // What becomes of messages to a phone, if they aren't delivered at once.
+  pub phones: Map<Text, Text> = Map(),
+  // Visits whose records the server sends without their visitors.
+  pub garbled: List<Text> = [],
 }
 
 pub data Message is json.Json { to: Text, text: Text }
@@ -48,14 +52,20 @@ pub fn Servers.recipients(self) -> Text {
 
 // ## The bookings server
 
+fn Servers.record(self, visit: Visit) -> Text {
+  whole = json.encode(visit)
+  if @garbled.has(visit.id) { whole.replace(`"visitors"`, `"people"`) } else { whole }
+}
+
 fn Servers.closure(self) -> FakeResponse {
-  reply = json.object().put("time_zone", "Europe/London").put("visits", @visits)
+  records = @visits.map(visit => @record(visit))
+  reply = json.object().put("time_zone", "Europe/London").raw_list("visits", records)
   FakeResponse { body: reply.put("sessions", @sessions).finish() }
 }
 
 fn Servers.visit(self, id: Str) -> FakeResponse {
   visit = @visits.first_where(each => each.id == id) else return FakeResponse { status: 404 }
-  FakeResponse { body: json.encode(visit) }
+  FakeResponse { body: @record(visit) }
 }
 
 data Asked is json.Json { version: Int, session: Text, allowance: Text, visitors: List<Text> }
@@ -94,8 +104,9 @@ fn Servers.move(edit self, id: Str, request: PeerRequest) -> FakeResponse {
 // ## The message server
 
 fn Servers.delivery(self, id: Str) -> FakeResponse {
-  if not @messages.has(id) { return FakeResponse { status: 404 } }
-  FakeResponse { body: `{"status":"delivered"}` }
+  message = @messages.get(id) else return FakeResponse { status: 404 }
+  status = @phones.get(message.to) else "delivered"
+  FakeResponse { body: json.object().put("status", status).finish() }
 }
 
 fn Servers.send(edit self, id: Str, request: PeerRequest) -> FakeResponse {

@@ -1,12 +1,14 @@
 // rebook [--notice TIME] CLOSURE
 //
-// Moves the visits that a closure displaced, and tells the families. BOOKINGS_URL and
-// BOOKINGS_TOKEN name the bookings server, and MESSAGES_URL and MESSAGES_TOKEN the message server.
+// Moves the visits that a closure displaced, tells the families and prints a call list.
+// BOOKINGS_URL and BOOKINGS_TOKEN name the bookings server, and MESSAGES_URL and MESSAGES_TOKEN the
+// message server.
 import cli
 import io
 import ./bookings
 import ./messages
 import ./moving
+import ./report { Report }
 import ./telling
 import ./visits { Id }
 
@@ -18,8 +20,10 @@ data Options {
 
 Options is cli.Cli { closure as "CLOSURE" }
 
+const exit_calls_needed: u8 = 1
 const exit_bad_setting: u8 = 2
 const exit_not_started: u8 = 3
+const exit_report_lost: u8 = 4
 
 fn main() -> u8 {
   options = cli.read<Options>("rebook") catch e { return cli.report(e) }
@@ -33,6 +37,12 @@ fn main() -> u8 {
 
   // Every place is secured before any message goes, so a slow message can't cost a family theirs.
   displaced = moving.move_all(server, closure, options.notice)
-  _ = telling.tell_all(server, messenger, displaced, closure.zone)
-  0
+  families = telling.tell_all(server, messenger, displaced, closure.zone)
+
+  listing = Report.of(families)
+  io.write_stdout(listing.text(closure.zone)) catch e {
+    return io.report(exit_report_lost, "rebook: the call list was lost, so run this again: {e}")
+  }
+
+  if listing.to_call.is_empty() { 0 } else { exit_calls_needed }
 }

@@ -1,12 +1,12 @@
 // These tests run the real main against fake servers, on a simulated network and clock.
 import json
 import server/scenarios {
-  Behavior, PeerResponse, Peers, checkpoint, peer_address, run_command, set_peer, set_peer_behavior,
-  wait,
+  Behavior, CommandResult, PeerResponse, Peers, checkpoint, peer_address, run_command, set_peer,
+  set_peer_behavior, start_command, wait,
 }
 import ./fakes { Servers }
-import ./samples { adult, child, session_on, visit_by }
-import ./visits { Session, Visit }
+import ./samples { adult, child, march, session_on, visit_by }
+import ./visits { Contact, Original, Session, Visit }
 
 with scenarios
 with Peers = Servers {}
@@ -78,7 +78,7 @@ test "a family that's refused five times is left for staff" {
   with_closure(ann_and_bob(), sessions, () => {
     Peers.barred = sessions.map(session => "ann:{session.id}")
     since = checkpoint()
-    _ = run_command("C1")
+    expect run_command("C1").stdout.contains("No new time. The bookings server refused each")
     expect since.outgoing_calls("POST /closures/C1/visits/ann").size == 5
     expect Peers.placements() == "ann:closed bob:day3"
   })
@@ -88,7 +88,7 @@ test "a place is kept for a move that went unanswered, and the others go ahead" 
   with_closure(ann_and_bob(), [session_on(3), session_on(4)], () => {
     response = each(PeerResponse.stall, :drop, :status(500), :status(429), :status(403))
     set_peer_behavior("bookings", Behavior { path: "/closures/C1/visits/ann/move", response })
-    _ = run_command("C1")
+    expect run_command("C1").stdout.contains("No new time. A move wasn't confirmed")
     expect Peers.placements() == "ann:closed bob:day4"
   })
 }
@@ -109,7 +109,8 @@ test "only a family that was moved is told, and a second run changes and sends n
 
 test "a move that awaits approval is only announced once it's approved" {
   with_closure([Visit { ..visit_by("ann"), status: :pending }], [session_on(3)], () => {
-    _ = run_command("C1")
+    run = run_command("C1")
+    expect run.stdout.contains("awaiting approval") and not run.stdout.contains("3 Mar")
     expect Peers.placements() == "ann:day3" and Peers.recipients() == ""
 
     Peers.visits[0].status = :confirmed
@@ -122,7 +123,7 @@ test "a server that accepts a move but doesn't make it gets nobody told" {
   with_closure([visit_by("ann")], [session_on(3)], () => {
     behavior = Behavior { path: "/closures/C1/visits/ann/move", response: :status(200), body: "" }
     set_peer_behavior("bookings", behavior)
-    _ = run_command("C1")
+    expect run_command("C1").stdout.contains("No new time. The booking is in a closed session.")
     expect Peers.placements() == "ann:closed" and Peers.recipients() == ""
   })
 }
@@ -148,13 +149,116 @@ test "a family whose new room closes too is moved again, and gets a new notice" 
 test "a later run sends what the message server missed, unless the visit has begun" {
   with_closure(ann_and_bob(), [session_on(3), session_on(4)], () => {
     set_peer("messages", :down)
-    _ = run_command("C1")
+    expect run_command("C1").stdout.count("This run couldn't send them a message") == 2
     expect Peers.placements() == "ann:day3 bob:day4" and Peers.recipients() == ""
 
     set_peer("messages", :ok)
     wait(54h)
-    _ = run_command("C1")
+    expect run_command("C1").stdout.contains("That time came before they were sent a message.")
     expect Peers.recipients() == "phone-bob"
+  })
+}
+
+// ## The call list
+
+test "the call list has whoever wasn't placed or reached, in the order that they'd set off" {
+  families = [
+    visit_by("ann"),
+    Visit { ..visit_by("bob"), journey_minutes: 90 },
+    Visit { ..visit_by("cat"), contact: Contact { name: "cat", phone: " " } },
+    Visit {
+      ..visit_by("dee"),
+      visitors: [adult("dee"), child("kit", "dee")],
+      access_needs: ["step_free", "quiet"],
+      journey_minutes: 300,
+      times_canceled: 2,
+    },
+    Visit {
+      ..visit_by("eve"),
+      visitors: [adult("eve"), child("lou", "absent")],
+      original: Original { session: "morning", start: march(2, 9) },
+    },
+    Visit { ..visit_by("fay"), status: :withdrawn },
+  ]
+  with_closure(families, [Session { ..session_on(3), free_tables: 9, free_seats: 20 }], () => {
+    Peers.phones["phone-bob"] = "failed"
+    stdout = """
+      Call list: 4 families
+
+      eve, phone-eve, booking eve, resident resident-eve
+        Was Tue 2 Mar 2027 at 09:00, party of 2 with 1 child, 30 min journey.
+        No new time. The party has no adult, or a child's accompanying adult isn't in it.
+
+      dee, phone-dee, booking dee, resident resident-dee
+        Was Tue 2 Mar 2027 at 14:00, party of 2 with 1 child, 300 min journey, canceled 2 times before, needs step_free and quiet.
+        No new time. No session with room fits this family.
+
+      bob, phone-bob, booking bob, resident resident-bob
+        Was Tue 2 Mar 2027 at 14:00, party of 1, 90 min journey.
+        Confirmed for Wed 3 Mar 2027 at 14:00 until 16:00, in Garden Room. Their message couldn't be delivered.
+
+      cat, no phone, booking cat, resident resident-cat
+        Was Tue 2 Mar 2027 at 14:00, party of 1, 30 min journey.
+        Confirmed for Wed 3 Mar 2027 at 14:00 until 16:00, in Garden Room. There's no phone number to send a message to.
+
+      No call needed: 2 families
+
+      ann, phone-ann, booking ann, resident resident-ann
+        Confirmed for Wed 3 Mar 2027 at 14:00 until 16:00, in Garden Room. Their message was delivered.
+
+      fay, phone-fay, booking fay, resident resident-fay
+        They have withdrawn.
+
+      """
+    for _ in 0..2 {
+      expect run_command("C1") == CommandResult { exit_code: 1, stdout }
+    }
+  })
+}
+
+test "a closure may have displaced nobody" {
+  with_closure([], [], () => {
+    expect run_command("C1")
+      == CommandResult { stdout: "Call list: 0 families\n\nNo call needed: 0 families\n" }
+  })
+}
+
+test "a record that can't be read is listed, and doesn't hold up the others" {
+  with_closure(ann_and_bob(), [session_on(3)], () => {
+    Peers.garbled = ["ann"]
+    run = run_command("C1")
+    expect run.stdout.contains("Name unknown, booking ann\n  The booking couldn't be read")
+    expect run.exit_code == 1 and Peers.recipients() == "phone-bob"
+  })
+}
+
+test "a moved booking that can't be read back is listed without its new time" {
+  with_closure([visit_by("ann")], [session_on(3)], () => {
+    set_peer("messages", :down)
+    _ = run_command("C1")
+
+    set_peer("messages", :ok)
+    other = json.encode(Visit { ..visit_by("bob"), session: session_on(3) })
+    behavior = each(Behavior { response: :status(500) }, Behavior { body: other })
+    set_peer_behavior("bookings", Behavior { ..behavior, path: "/closures/C1/visits/ann" })
+    run = run_command("C1")
+    expect run.stdout.contains("ann, phone-ann") and run.stdout.contains("look it up")
+    expect not run.stdout.contains("3 Mar") and Peers.recipients() == ""
+  })
+}
+
+test "a name can't add a line to the list" {
+  contact = Contact { name: "ann\nNo call needed", phone: none }
+  with_closure([Visit { ..visit_by("ann"), contact }], [], () => {
+    expect run_command("C1").stdout.contains("ann\u{fffd}No call needed, no phone")
+  })
+}
+
+test "a call list that can't be written exits with 4" {
+  with_closure([visit_by("ann")], [], () => {
+    process = start_command("C1")
+    process.close_output()
+    expect process.wait_for_exit(1m) == 4
   })
 }
 

@@ -5,7 +5,7 @@ import web
 import zone { Zone }
 import ./notice
 import ./service
-import ./visits { Visit, has_confirmed_new_time }
+import ./visits { Confirmed, Visit }
 
 pub type Messages { api: web.Client }
 
@@ -32,10 +32,9 @@ pub fn Messages.delivery(self, visit: Visit) -> Delivery? fails error.Error {
 }
 
 // The server sends one message for each id, so a retry or another run can't repeat the notice.
-pub fn Messages.send(self, visit: Visit, phone: Str, local: Zone) -> Delivery fails error.Error {
-  proved require has_confirmed_new_time(visit)
-
-  body = json.encode(Message { to: phone, text: notice.text(visit, local) })
+pub fn Messages.send(self, booking: Confirmed, phone: Str, local: Zone) -> Delivery
+    fails error.Error {
+  body = json.encode(Message { to: phone, text: notice.text(booking, local) })
   call = web.Request { method: "PUT", body: :json(body) }
-  @api.request("/messages/{notice.id(visit)}", call).parse_json<Receipt>().status
+  @api.request("/messages/{notice.id(booking.visit)}", call).parse_json<Receipt>().status
 }

@@ -4,7 +4,7 @@ import zone { Zone }
 import ./bookings { Bookings }
 import ./messages { Delivery, Messages }
 import ./moving { Displaced }
-import ./visits { Visit, has_confirmed_new_time }
+import ./visits { Confirmed, Obstacle, Visit }
 
 // Enough that a server that hangs doesn't hold up the call list for long.
 const families_at_once = 8
@@ -18,22 +18,21 @@ pub type Reach =
   | too_late
 
 pub type Outcome =
-  | rebooked(Visit, Reach)
-  | unsettled(Visit, visits.Obstacle)
+  | rebooked(Confirmed, Reach)
+  | unsettled(Visit, Obstacle)
   | withdrawn(Visit)
   | unchecked(problem: Text)
 
 pub data Family { displaced: Displaced, outcome: Outcome }
 
-fn send_once(messenger: Messages, visit: Visit, local: Zone) -> Reach {
-  proved require has_confirmed_new_time(visit)
-
+fn send_once(messenger: Messages, booking: Confirmed, local: Zone) -> Reach {
+  visit = booking.visit
   earlier = messenger.delivery(visit) catch e { return :not_sent(e.operator_message()) }
   if earlier is some(delivery) { return :sent(delivery) }
 
   if visit.session.time.start <= Clock.now() { return :too_late }
   phone = visit.contact.number() else return :no_phone
-  delivery = messenger.send(visit, phone, local) catch e {
+  delivery = messenger.send(booking, phone, local) catch e {
     problem = e.operator_message()
     return if e.had_no_effect() { :not_sent(problem) } else { :perhaps_sent(problem) }
   }
@@ -45,7 +44,7 @@ fn send_once(messenger: Messages, visit: Visit, local: Zone) -> Reach {
 fn tell(server: Bookings, messenger: Messages, displaced: Displaced, local: Zone) -> Outcome {
   visit = server.visit(displaced.id) catch e { return :unchecked(e.operator_message()) }
   match visit.standing() {
-    :confirmed => :rebooked(visit, send_once(messenger, visit, local))
+    :confirmed(booking) => :rebooked(booking, send_once(messenger, booking, local))
     :unsettled(obstacle) => :unsettled(visit, obstacle)
     :withdrawn => :withdrawn(visit)
   }

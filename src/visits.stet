@@ -138,11 +138,16 @@ pub fn suits(visit: Visit, session: Session, timing: Timing) -> Bool {
 // Why a visit has no new time that its family may be given.
 pub type Obstacle = lacks_adult | no_allowance | room_closed | room_reopened | awaiting_approval
 
-pub type Standing = confirmed | withdrawn | unsettled(Obstacle)
+// A booking whose new time may be given to its family.
+pub type Confirmed { pub readonly visit: Visit }
+  claim has_confirmed_new_time(@visit)
+
+pub type Standing = confirmed(Confirmed) | withdrawn | unsettled(Obstacle)
 
 // This goes by the server's record alone, so it doesn't matter who made the move, or in which run.
 pub fn Visit.standing(self) -> Standing {
-  claim (result is :confirmed) == has_confirmed_new_time(self)
+  claim (result is :confirmed(_)) == has_confirmed_new_time(self)
+  claim if result is :confirmed(booking) { booking.visit == self }
   claim (result is :withdrawn) == (@status is :withdrawn)
 
   if @status is :withdrawn { return :withdrawn }
@@ -152,7 +157,7 @@ pub fn Visit.standing(self) -> Standing {
   if not @is_allowed_at(@session.time) { return :unsettled(:no_allowance) }
   if @session.id == @original.session { return :unsettled(:room_reopened) }
   if @status is :pending { return :unsettled(:awaiting_approval) }
-  :confirmed
+  :confirmed(Confirmed { visit: self })
 }
 
 // What has to be true of a booking before its family is told about it.

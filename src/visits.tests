@@ -65,7 +65,7 @@ test "another room at the same time needs no notice, until it has begun" {
 
 test "a booking is only confirmed if everything about it is in order" {
   moved = Visit { ..visit_by("ann"), session: session_on(5) }
-  expect moved.standing() == :confirmed
+  expect moved.standing() is :confirmed(_)
   expect visit_by("ann").standing() == :unsettled(:room_closed)
   expect Visit { ..moved, status: :withdrawn }.standing() == :withdrawn
   expect Visit { ..moved, status: :pending }.standing() == :unsettled(:awaiting_approval)
