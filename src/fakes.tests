@@ -14,6 +14,9 @@ pub shared type Servers {
   pub messages: Map<Text, Message> = Map(),
   // What becomes of messages to a phone, if they aren't delivered at once.
   pub phones: Map<Text, Text> = Map(),
+  // Phones whose messages go unanswered, either after they're sent or before.
+  pub loses_replies_for: Text = "",
+  pub loses_requests_for: Text = "",
   // Visits whose records the server sends without their visitors.
   pub garbled: List<Text> = [],
 }
@@ -110,9 +113,14 @@ fn Servers.delivery(self, id: Str) -> FakeResponse {
 }
 
 fn Servers.send(edit self, id: Str, request: PeerRequest) -> FakeResponse {
-  if @messages.has(id) { return @delivery(id) }
   message = json.try_decode<Message>(request.body) else panic("a message has all of its fields")
+  if message.to == @loses_requests_for { return FakeResponse { status: 0 } }
+  if not @messages.has(id) { @deliver(id, message) }
+  if message.to == @loses_replies_for { return FakeResponse { status: 0 } }
+  @delivery(id)
+}
 
+fn Servers.deliver(edit self, id: Str, message: Message) {
   // The family is told just what the bookings server has confirmed.
   visit = @visits.first_where(each => each.contact.phone == message.to)
     else panic("the phone is a family's")
@@ -126,5 +134,4 @@ fn Servers.send(edit self, id: Str, request: PeerRequest) -> FakeResponse {
   expect not @messages.any((_, earlier) => earlier == message)
 
   @messages[id] = message
-  FakeResponse { ..@delivery(id), status: 201 }
 }

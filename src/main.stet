@@ -1,4 +1,4 @@
-// rebook [--notice TIME] CLOSURE
+// rebook [--notice TIME] [--wait TIME] CLOSURE
 //
 // Moves the visits that a closure displaced, tells the families and prints a call list.
 // BOOKINGS_URL and BOOKINGS_TOKEN name the bookings server, and MESSAGES_URL and MESSAGES_TOKEN the
@@ -16,6 +16,7 @@ import ./visits { Id }
 data Options {
   closure: Id,             // the closure's id on the bookings server
   notice: Duration = 24h,  // the warning that a family needs before setting off for a new time
+  wait: Duration = 1m,     // how long to wait for messages to be delivered
 }
 
 Options is cli.Cli { closure as "CLOSURE" }
@@ -37,7 +38,8 @@ fn main() -> u8 {
 
   // Every place is secured before any message goes, so a slow message can't cost a family theirs.
   displaced = moving.move_all(server, closure, options.notice)
-  families = telling.tell_all(server, messenger, displaced, closure.zone)
+  var families = telling.tell_all(server, messenger, displaced, closure.zone)
+  telling.await_deliveries(messenger, edit families, options.wait)
 
   listing = Report.of(families)
   io.write_stdout(listing.text(closure.zone)) catch e {

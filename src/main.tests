@@ -1,5 +1,6 @@
 // These tests run the real main against fake servers, on a simulated network and clock.
 import json
+import tasks
 import server/scenarios {
   Behavior, CommandResult, PeerResponse, Peers, checkpoint, peer_address, run_command, set_peer,
   set_peer_behavior, start_command, wait,
@@ -156,6 +157,36 @@ test "a later run sends what the message server missed, unless the visit has beg
     wait(54h)
     expect run_command("C1").stdout.contains("That time came before they were sent a message.")
     expect Peers.recipients() == "phone-bob"
+  })
+}
+
+test "a message that's queued only spares a call if it's delivered in time" {
+  (delay, status, news, exit_code) = each(
+    (20s, "delivered", "Their message was delivered.", 0),
+    (20s, "failed", "Their message couldn't be delivered.", 1),
+    (40s, "delivered", "Their message hasn't been delivered yet.", 1),
+  )
+  with_closure([visit_by("ann")], [session_on(3)], () => {
+    Peers.phones["phone-ann"] = "queued"
+    (run, _) = tasks.all(
+      () => run_command("C1 --wait 30s"),
+      () => {
+        wait(delay)
+        Peers.phones["phone-ann"] = status
+      },
+    )
+    expect run.stdout.contains(news) and run.exit_code == exit_code
+  })
+}
+
+test "a message that got no reply is followed up, and isn't sent again" {
+  with_closure(ann_and_bob(), [session_on(3), session_on(4)], () => {
+    Peers.loses_replies_for = "phone-ann"
+    Peers.loses_requests_for = "phone-bob"
+    run = run_command("C1")
+    expect run.stdout.starts_with("Call list: 1 family\n\nbob")
+    expect run.stdout.contains("Their message may not have been sent")
+    expect Peers.recipients() == "phone-ann"
   })
 }
 

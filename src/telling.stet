@@ -8,6 +8,7 @@ import ./visits { Confirmed, Obstacle, Visit }
 
 // Enough that a server that hangs doesn't hold up the call list for long.
 const families_at_once = 8
+const time_between_checks: Duration = 2s
 
 // What became of the notice of a confirmed time.
 pub type Reach =
@@ -60,4 +61,29 @@ pub fn tell_all(
     displaced,
     outcome: tell(server, messenger, displaced, local),
   })
+}
+
+fn Family.awaits_delivery(self) -> Bool {
+  @outcome is :rebooked(_, :sent(:queued) | :perhaps_sent(_))
+}
+
+// If the message server has nothing to say, what was known before still stands.
+fn Family.checked_again(self, messenger: Messages) -> Family {
+  :rebooked(booking, _) = @outcome else return self
+  if not @awaits_delivery() { return self }
+
+  answer = messenger.delivery(booking.visit) catch _ { none }
+  delivery = answer else return self
+  Family { ..self, outcome: :rebooked(booking, :sent(delivery)) }
+}
+
+// Follows the messages that are still on their way, so that staff needn't call those that arrive.
+pub fn await_deliveries(messenger: Messages, edit families: List<Family>, wait: Duration) {
+  deadline = Clock.monotonic() + wait
+  while families.any(family => family.awaits_delivery()) {
+    time_left = deadline - Clock.monotonic()
+    if time_left <= 0s or tasks.sleep(min(time_between_checks, time_left)) is not :woke { return }
+    families =
+      tasks.map(families, max_tasks: families_at_once, family => family.checked_again(messenger))
+  }
 }
