@@ -336,3 +336,79 @@ test "nothing is moved on a list that can't be trusted" {
     expect since.outgoing_calls("POST").is_empty()
   })
 }
+
+// ## Faults and races
+// The fakes check the rules at each call. These tests check what has to be true in the end.
+
+fn with_three_families(story: fn()) {
+  families = [
+    visit_by("ann"),
+    Visit { ..visit_by("bob"), visitors: [adult("bob"), child("kit", "bob")], times_canceled: 1 },
+    Visit { ..visit_by("cat"), journey_minutes: 200 },
+  ]
+  with_closure(families, [session_on(3), session_on(4)], story)
+}
+
+// A run that ends by itself leaves each family either told or on its call list.
+fn expect_nobody_forgotten(run: CommandResult) {
+  if run.exit_code > 1 { return }
+  (call_list, _) = run.stdout.cut_text("No call needed")
+  for name in ["ann", "bob", "cat"] {
+    expect call_list.contains("booking {name}") or Peers.recipients().contains(name)
+  }
+}
+
+// One more run finishes the job, just as if nothing had gone wrong.
+fn expect_recovery() {
+  run = run_command("C1")
+  expect run.exit_code == 1 and run.stdout.starts_with("Call list: 1 family\n\nann")
+  expect Peers.placements() == "ann:closed bob:day3 cat:day4"
+  expect Peers.visits.map(visit => Int(visit.moves)) == [0, 1, 1]
+  expect Peers.recipients() == "phone-bob phone-cat"
+}
+
+test "whatever fails, each family is moved once and told once" {
+  with_three_families(() => {
+    expect_nobody_forgotten(simulate(() => run_command("C1")))
+    expect_recovery()
+  })
+}
+
+test "two people can run it at once" {
+  with_three_families(() => {
+    runs = simulate(only: [], () => tasks.map_index(2, _ => run_command("C1")))
+    for run in runs {
+      expect run.exit_code == 1 and run.stdout.starts_with("Call list: 1 family\n\nann")
+    }
+
+    expect_recovery()
+  })
+}
+
+test "two people can run it at once while both servers are unreliable" {
+  with_three_families(() => {
+    for peer in ["bookings", "messages"] { set_peer(peer, :flaky(50)) }
+    runs = simulate(only: [], () => tasks.map_index(2, _ => run_command("C1")))
+    for run in runs { expect_nobody_forgotten(run) }
+
+    for peer in ["bookings", "messages"] { set_peer(peer, :ok) }
+    expect_recovery()
+  })
+}
+
+test "if the bookings server goes down partway, the list comes soon and has everyone" {
+  families = List.filled_by(40, n => visit_by("family{n}"))
+  with_closure(families, [Session { ..session_on(3), free_tables: 40, free_seats: 40 }], () => {
+    set_peer("bookings", :slow(1s))
+    start = Clock.now()
+    (run, _) = tasks.all(
+      () => run_command("C1"),
+      () => {
+        wait(10s)
+        set_peer("bookings", :stall)
+      },
+    )
+    expect run.stdout.starts_with("Call list: 40 families") and Clock.now() - start < 3m
+    expect Peers.recipients() == ""
+  })
+}
