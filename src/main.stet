@@ -12,6 +12,31 @@ import ./report { Report }
 import ./telling
 import ./visits { Id }
 
+// A notice only goes out for a booking that has just been read back from the server, and to the
+// phone that's on it.
+claim before messages.Messages.send(_, booking, phone, _) inside telling.tell {
+  last bookings.Bookings.visit returned visit
+    and visit == booking.visit
+    and visit.contact.phone is some(number)
+    and number == phone
+}
+
+// It only goes once the message server has said that it has no such notice.
+claim before messages.Messages.send(_, booking, _, _) inside telling.tell {
+  last messages.Messages.delivery(_, visit) returned none
+    and visit == booking.visit
+    and not messages.Messages.send called
+}
+
+// There's no other way to reach the servers.
+claim never uses network except [
+  bookings.Bookings.closure,
+  bookings.Bookings.visit,
+  bookings.Bookings.move,
+  messages.Messages.delivery,
+  messages.Messages.send,
+]
+
 // Rebooks the family visits that a room's closure displaced.
 data Options {
   closure: Id,             // the closure's id on the bookings server

@@ -29,11 +29,6 @@ fn by_priority(visits: [Visit]) -> List<Visit> {
   )
 }
 
-spec fn outranks(a: Visit, b: Visit) -> Bool {
-  a.times_canceled > b.times_canceled
-    or (a.times_canceled == b.times_canceled and a.journey_minutes > b.journey_minutes)
-}
-
 fn has_room(session: Session, visit: Visit, moves: [Move]) -> Bool {
   tables = moves.count(move => move.session.id == session.id)
   seats =
@@ -103,12 +98,84 @@ fn Openings.choose(self, visit: Visit, waiting: [Visit], moves: [Move]) -> Sessi
 
 // Returns a move for each visit that can be placed, in order of priority.
 pub fn plan(visits: [Visit], openings: Openings) -> List<Move> {
+  claim every move in result {
+    visits.has(move.visit) and openings.sessions.has(move.session)
+  }
+
+  claim if has_distinct_ids(openings.sessions) { none_overfilled(openings.sessions, result) }
+  claim nobody_double_booked(result)
+
+  // A family is only left out if nothing fitted at their turn, when no lower priority had been
+  // served.
+  claim every visit in visits {
+    result.any(move => move.visit == visit)
+      or any turn in 0..=result.size { had_no_place(visit, openings, result[..turn]) }
+  }
+
   queue = by_priority(visits)
   var moves = List<Move>()
+  spec var turns: [Int] = []  // how many moves had been planned when each family's turn came
   for at, visit in queue {
+    invariant turns.size == at
+    invariant every later in at..queue.size { none_outranked_by(queue[later], moves) }
+    invariant every done in 0..at {
+      0 <= turns[done] <= moves.size
+        and ((turns[done] < moves.size and moves[turns[done]].visit == queue[done])
+          or had_no_place(queue[done], openings, moves[..turns[done]]))
+    }
+
+    spec turns = turns + [moves.size]
     session = openings.choose(visit, queue[at + 1..], moves) else continue
     moves.push(Move { visit, session, timing: openings.timing })
   }
 
   moves
+}
+
+// ## Terms for the claims
+
+spec fn has_distinct_ids(sessions: [Session]) -> Bool {
+  every a in sessions {
+    every b in sessions {
+      if a.id == b.id { a == b }
+    }
+  }
+}
+
+spec fn none_overfilled(sessions: [Session], moves: [Move]) -> Bool {
+  every session in sessions {
+    moves.count(move => move.session.id == session.id) <= session.free_tables
+      and moves.sum(move => if move.session.id == session.id {
+        move.visit.visitors.size
+      } else {
+        0
+      }) <= session.free_seats
+  }
+}
+
+spec fn nobody_double_booked(moves: [Move]) -> Bool {
+  every later in 0..moves.size {
+    every earlier in 0..later { can_both_happen(moves[earlier], moves[later]) }
+  }
+}
+
+spec fn can_both_happen(a: Move, b: Move) -> Bool {
+  a.session.time.end <= b.session.time.start
+    or b.session.time.end <= a.session.time.start
+    or (a.visit.resident != b.visit.resident and every one in a.visit.visitors {
+      every other in b.visit.visitors { one.id != other.id }
+    })
+}
+
+spec fn outranks(a: Visit, b: Visit) -> Bool {
+  a.times_canceled > b.times_canceled
+    or (a.times_canceled == b.times_canceled and a.journey_minutes > b.journey_minutes)
+}
+
+spec fn none_outranked_by(visit: Visit, moves: [Move]) -> Bool {
+  every move in moves { not outranks(visit, move.visit) }
+}
+
+spec fn had_no_place(visit: Visit, openings: Openings, earlier: [Move]) -> Bool {
+  none_outranked_by(visit, earlier) and not openings.has_place_for(visit, earlier)
 }

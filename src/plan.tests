@@ -101,3 +101,62 @@ test "a large plan fills every table" {
     List.filled_by(28, n => Session { ..session_on(3 + n), free_tables: 8, free_seats: 30 })
   expect plan(families, Openings { sessions, timing: usual_timing() }).size == 28 * 8
 }
+
+// ## Generated closures
+// There are few of everything, so that families often tie, share a resident or want the same table.
+
+type Few = Int where 0 <= it <= 3
+
+data Applicant { canceled: Few, journey: Few, children: Few, resident: Few, days: List<Few> }
+data Sitting { day: Few, tables: Few, seats: Few, allows_children: Bool }
+
+// Whether a family could have had a sitting beside these others, worked out from the README.
+fn could_have(family: Applicant, at: Int, sittings: [Sitting], others: [(Applicant, Int)]) -> Bool {
+  sitting = sittings[at]
+  there = others.filter(((_, place)) => place == at)
+  family.days.has(sitting.day)
+    and (family.children == 0 or sitting.allows_children)
+    and there.size < sitting.tables
+    and there.sum(((other, _)) => 1 + other.children) + 1 + family.children <= 2 * sitting.seats
+    and not others.any(
+      ((other, place)) => other.resident == family.resident and sittings[place].day == sitting.day
+    )
+}
+
+test "each family is moved at most once, and is never left out for one with lower priority" (
+  applicants: List<Applicant>,
+  sittings: List<Sitting>,
+) {
+  families = List.filled_by(applicants.size, n => Visit {
+    ..visit_by("{n}"),
+    times_canceled: applicants[n].canceled,
+    journey_minutes: u32(applicants[n].journey),
+    resident: "{applicants[n].resident}",
+    visitors: [adult("{n}")] + List.filled_by(applicants[n].children, c => child("{n}.{c}", "{n}")),
+    availability: applicants[n].days.map(day => hours(5 + day, 0, 24)),
+  })
+
+  sessions = List.filled_by(sittings.size, n => Session {
+    ..session_on(5 + sittings[n].day),
+    id: "{n}",
+    free_tables: sittings[n].tables,
+    free_seats: 2 * sittings[n].seats,
+    allows_children: sittings[n].allows_children,
+  })
+
+  var placed = List<(Applicant, Int)>(), moved = Set<Int>()
+  for move in plan(families, Openings { sessions, timing: usual_timing() }) {
+    (who, place) = (try move.visit.id.to_int(), try move.session.id.to_int())
+    expect not moved.has(who) and could_have(applicants[who], place, sittings, placed)
+    moved.add(who)
+    placed.push((applicants[who], place))
+  }
+
+  for who, family in applicants {
+    if moved.has(who) { continue }
+    ahead = placed.filter(
+      ((other, _)) => (other.canceled, other.journey) >= (family.canceled, family.journey)
+    )
+    for place in 0..sittings.size { expect not could_have(family, place, sittings, ahead) }
+  }
+}
