@@ -17,6 +17,9 @@ pub shared type Servers {
   // Phones whose messages go unanswered, either after they're sent or before.
   pub loses_replies_for: Text = "",
   pub loses_requests_for: Text = "",
+  // How many more times the closure can be read, and whether it wrongly leaves out moved visits.
+  pub listings_left: Int = Int.max_value(),
+  pub lists_only_unmoved: Bool = false,
   // Visits whose records the server sends without their visitors.
   pub garbled: List<Text> = [],
 }
@@ -60,8 +63,12 @@ fn Servers.record(self, visit: Visit) -> Text {
   if @garbled.has(visit.id) { whole.replace(`"visitors"`, `"people"`) } else { whole }
 }
 
-fn Servers.closure(self) -> FakeResponse {
-  records = @visits.map(visit => @record(visit))
+fn Servers.closure(edit self) -> FakeResponse {
+  if @listings_left == 0 { return FakeResponse { status: 500 } }
+  @listings_left -= 1
+
+  listed = @visits.filter(visit => visit.moves == 0 or not @lists_only_unmoved)
+  records = listed.map(visit => @record(visit))
   reply = json.object().put("time_zone", "Europe/London").raw_list("visits", records)
   FakeResponse { body: reply.put("sessions", @sessions).finish() }
 }

@@ -94,6 +94,26 @@ test "a place is kept for a move that went unanswered, and the others go ahead" 
   })
 }
 
+test "if there can't be a new plan, no later family jumps the queue" {
+  with_closure(ann_and_bob(), [session_on(3), session_on(4)], () => {
+    Peers.barred = ["ann:day3"]
+    Peers.listings_left = 1
+    run = run_command("C1")
+    expect run.stdout.contains("stopped answering before this family's turn")
+    expect run.stderr.contains("no more visits will be moved") and run.exit_code == 1
+    expect Peers.placements() == "ann:closed bob:closed"
+  })
+}
+
+test "a family that drops out of a later list is still told" {
+  with_closure(ann_and_bob(), [session_on(3), session_on(4), session_on(5)], () => {
+    Peers.barred = ["bob:day4"]
+    Peers.lists_only_unmoved = true
+    expect run_command("C1").exit_code == 0
+    expect Peers.placements() == "ann:day3 bob:day5" and Peers.recipients() == "phone-ann phone-bob"
+  })
+}
+
 // ## Telling families
 
 test "only a family that was moved is told, and a second run changes and sends nothing" {
