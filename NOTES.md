@@ -1,9 +1,10 @@
 # Notes
 
 ## Open questions about the spec
-- **What do the two servers look like?** The spec doesn't say, so this project defines them. The rules below need two things of them: a move changes the existing booking in one step, and a message's id is only ever sent once.
+- **What do the two servers look like?** The spec doesn't say, so API.md defines them. The rules below need two things of them: a move changes the existing booking in one step, and a message's id is only ever sent once.
 - **Do cancellations or journeys count for more?** For now, more earlier cancellations come first, and the longer journey decides between equals.
 - **Should a family with no new time get a message too?** For now they don't. They go on the call list, so that a person gives them the bad news and can look for another time.
+- **Should a family with priority accept a later session so that another gets a visit at all?** For now they do, within the availability that they gave.
 
 ## Rules that must always hold
 1. A moved visit uses exactly one of the resident's allowed visits.
@@ -12,4 +13,18 @@
 4. Children are always booked with their accompanying adult.
 5. A family is only moved to a session that they can attend, that has room for all of them, and that meets their access needs.
 6. No family goes without a place because it went to a family with lower priority.
-7. No family is forgotten: each one is either reached with a confirmed time or is on the call list.
+7. No family is forgotten: each one is either reached with a confirmed time or is on the call list, unless they withdrew.
+
+## Other rules
+- Between equal priorities, the earlier original visit goes first. Between two sessions that are equally near the old time, the earlier one wins.
+- If each of a family's choices is some other family's last chance, they take the one that shuts out the lowest priority. The plan looks only that one step ahead, so it may place fewer families than the best possible one.
+- Another room at the very same time needs no notice, as long as the session hasn't begun and is within the family's availability.
+- A party with no adult, a child whose adult isn't in the party, or a booking with no allowed visit isn't moved or announced. It goes on the call list.
+- A visit whose record can't be read goes on the call list by its reference, and no place is kept for it. An unreadable session, an unknown time zone or an id that's listed twice stops the run from moving anyone.
+- A booking that awaits approval is moved, but its new time is neither sent nor shown until a later run finds it approved.
+- A refused move is tried in another session. After five refusals, the family goes on the call list.
+- A move that gets no clear answer isn't tried elsewhere in that run, and a place is kept for that family meanwhile.
+- A displaced visit that staff moved by hand is announced like any other. One whose original session has reopened goes on the call list.
+- A family counts as reached only once their message is delivered. A message that failed isn't sent again, even to a corrected number, and none is sent once the new visit has begun.
+- Messages are in English, and name neither the prison nor the resident. Times are in the closure's time zone, by the clock rules that were built into the program.
+- The call list is ordered by when each family would set off. The program doesn't know who has been phoned, so a later run lists them again.
