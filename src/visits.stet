@@ -86,10 +86,11 @@ fn Visit.is_free_at(self, time: Period) -> Bool {
   @availability.any(period => period.covers(time)) and not @busy.any(busy => busy.overlaps(time))
 }
 
-// A family needs notice before they set off, unless they were coming at that time anyway.
+// A family needs notice before they set off, unless they were coming at that time anyway. One that
+// was moved before may or may not have heard, so both of their times have to agree.
 fn Visit.can_arrive_by(self, start: Moment, timing: Timing) -> Bool {
-  start > timing.now
-    and (start == @original.start or start - timing.now >= timing.notice + 1m * @journey_minutes)
+  was_coming = start == @original.start and start == @session.time.start
+  start > timing.now and (was_coming or start - timing.now >= timing.notice + 1m * @journey_minutes)
 }
 
 fn Session.admits(self, visit: Visit) -> Bool {

@@ -63,6 +63,17 @@ test "another room at the same time needs no notice, until it has begun" {
   expect not suits(visit_by("ann"), session_on(2), Timing { now: march(2, 14), notice: 0s })
 }
 
+test "a family that was moved to another time needs notice to come at their first one" {
+  visit = Visit {
+    ..visit_by("ann"),
+    moves: 1,
+    session: Session { ..session_on(9), is_open: false },
+  }
+
+  expect not suits(visit, session_on(2), Timing { now: march(2, 13), notice: 24h })
+  expect suits(visit, session_on(2), usual_timing())
+}
+
 test "a booking is only confirmed if everything about it is in order" {
   moved = Visit { ..visit_by("ann"), session: session_on(5) }
   expect moved.standing() is :confirmed(_)
