@@ -1,5 +1,5 @@
 // Decides which family gets which session. Nothing here calls a server.
-import ./visits { Id, Session, Timing, Visit, suits }
+import ./visits { Id, Session, Timing, Visit, can_attend, suits }
 
 // Only this module can make a Move, so every one that's sent has passed `suits`.
 pub type Move { pub readonly visit: Visit, pub readonly session: Session, timing: Timing }
@@ -54,6 +54,8 @@ fn Openings.was_refused(self, visit: Visit, session: Session) -> Bool {
 
 // Whether this family can have this session, once these moves have been made.
 fn Openings.fits(self, visit: Visit, session: Session, moves: [Move]) -> Bool {
+  claim result == could_take(visit, session, self, moves)
+
   suits(visit, session, @timing)
     and has_room(session, visit, moves)
     and not moves.any(move => clashes(visit, session, move))
@@ -79,8 +81,13 @@ fn distance(a: Moment, b: Moment) -> Duration {
 // Returns the session that's nearest to the family's original time, but passes over one that's the
 // last chance of a family that's still waiting. If they all are, the lowest priority gives way.
 fn Openings.choose(self, visit: Visit, waiting: [Visit], moves: [Move]) -> Session? {
-  claim if result is some(session) { @sessions.has(session) and @fits(visit, session, moves) }
-  claim if result is none { not @has_place_for(visit, moves) }
+  claim if result is some(session) {
+    @sessions.has(session) and could_take(visit, session, self, moves)
+  }
+
+  claim if result is none {
+    every session in @sessions { not could_take(visit, session, self, moves) }
+  }
 
   nearest_first = @sessions
     .filter(session => @fits(visit, session, moves))
@@ -105,6 +112,9 @@ pub fn plan(visits: [Visit], openings: Openings) -> List<Move> {
   claim if has_distinct_ids(openings.sessions) { none_overfilled(openings.sessions, result) }
   claim nobody_double_booked(result)
 
+  // No visit gets two moves, which would use its one allowed visit twice.
+  claim if visits.all_distinct(visit => visit.id) { result.all_distinct(move => move.visit.id) }
+
   // A family is only left out if nothing fitted at their turn, when no lower priority had been
   // served.
   claim every visit in visits {
@@ -113,10 +123,17 @@ pub fn plan(visits: [Visit], openings: Openings) -> List<Move> {
   }
 
   queue = by_priority(visits)
+  proof permutation_distinct(queue, visits, visit => visit.id)
   var moves = List<Move>()
   spec var turns: [Int] = []  // how many moves had been planned when each family's turn came
   for at, visit in queue {
     invariant turns.size == at
+    invariant if queue.all_distinct(each => each.id) {
+      moves.all_distinct(move => move.visit.id) and every later in at..queue.size {
+        every move in moves { move.visit.id != queue[later].id }
+      }
+    }
+
     invariant every later in at..queue.size { none_outranked_by(queue[later], moves) }
     invariant every done in 0..at {
       0 <= turns[done] <= moves.size
@@ -142,28 +159,39 @@ spec fn has_distinct_ids(sessions: [Session]) -> Bool {
   }
 }
 
+spec fn tables_taken(session: Session, moves: [Move]) -> Int {
+  moves.count(move => move.session.id == session.id)
+}
+
+spec fn seats_taken(session: Session, moves: [Move]) -> Int {
+  moves.sum(move => if move.session.id == session.id { move.visit.visitors.size } else { 0 })
+}
+
 spec fn none_overfilled(sessions: [Session], moves: [Move]) -> Bool {
   every session in sessions {
-    moves.count(move => move.session.id == session.id) <= session.free_tables
-      and moves.sum(move => if move.session.id == session.id {
-        move.visit.visitors.size
-      } else {
-        0
-      }) <= session.free_seats
+    tables_taken(session, moves) <= session.free_tables
+      and seats_taken(session, moves) <= session.free_seats
   }
 }
 
 spec fn nobody_double_booked(moves: [Move]) -> Bool {
   every later in 0..moves.size {
-    every earlier in 0..later { can_both_happen(moves[earlier], moves[later]) }
+    every earlier in 0..later {
+      can_both_happen(
+        moves[earlier].visit,
+        moves[earlier].session,
+        moves[later].visit,
+        moves[later].session,
+      )
+    }
   }
 }
 
-spec fn can_both_happen(a: Move, b: Move) -> Bool {
-  a.session.time.end <= b.session.time.start
-    or b.session.time.end <= a.session.time.start
-    or (a.visit.resident != b.visit.resident and every one in a.visit.visitors {
-      every other in b.visit.visitors { one.id != other.id }
+spec fn can_both_happen(a: Visit, a_session: Session, b: Visit, b_session: Session) -> Bool {
+  a_session.time.end <= b_session.time.start
+    or b_session.time.end <= a_session.time.start
+    or (a.resident != b.resident and every one in a.visitors {
+      every other in b.visitors { one.id != other.id }
     })
 }
 
@@ -177,5 +205,18 @@ spec fn none_outranked_by(visit: Visit, moves: [Move]) -> Bool {
 }
 
 spec fn had_no_place(visit: Visit, openings: Openings, earlier: [Move]) -> Bool {
-  none_outranked_by(visit, earlier) and not openings.has_place_for(visit, earlier)
+  none_outranked_by(visit, earlier)
+    and every session in openings.sessions { not could_take(visit, session, openings, earlier) }
+}
+
+// Whether a family could have a session after these moves. This must never call `fits` or its
+// helpers, or a slip in one of those would still be proved.
+spec fn could_take(visit: Visit, session: Session, openings: Openings, earlier: [Move]) -> Bool {
+  can_attend(visit, session, openings.timing)
+    and tables_taken(session, earlier) + 1 <= session.free_tables
+    and seats_taken(session, earlier) + visit.visitors.size <= session.free_seats
+    and (every move in earlier { can_both_happen(move.visit, move.session, visit, session) })
+    and (every refusal in openings.refusals {
+      (refusal.visit, refusal.version, refusal.session) != (visit.id, visit.version, session.id)
+    })
 }

@@ -129,6 +129,12 @@ pub fn suits(visit: Visit, session: Session, timing: Timing) -> Bool {
     }
   }
 
+  // They have their notice and time to travel, or else their time hasn't changed.
+  claim if result { has_enough_warning(visit, session, timing) }
+
+  // Nothing else rules a session out.
+  claim result == can_attend(visit, session, timing)
+
   visit.is_free_at(session.time)
     and visit.can_arrive_by(session.time.start, timing)
     and visit.is_allowed_at(session.time)
@@ -169,6 +175,28 @@ pub spec fn has_confirmed_new_time(visit: Visit) -> Bool {
     and uses_its_allowance(visit, visit.session)
     and children_are_accompanied(visit)
     and any visitor in visit.visitors { not visitor.is_child }
+}
+
+// All that the README asks of a session for a family, apart from room. This and the terms below
+// call none of the code that they judge.
+pub spec fn can_attend(visit: Visit, session: Session, timing: Timing) -> Bool {
+  (start, end) = (session.time.start, session.time.end)
+  session.is_open
+    and start > timing.now
+    and has_enough_warning(visit, session, timing)
+    and uses_its_allowance(visit, session)
+    and children_are_accompanied(visit)
+    and (any visitor in visit.visitors { not visitor.is_child })
+    and (session.allows_children or every visitor in visit.visitors { not visitor.is_child })
+    and (every need in visit.access_needs { session.access.has(need) })
+    and (any free in visit.availability { free.start <= start and end <= free.end })
+    and (every busy in visit.busy { busy.end <= start or end <= busy.start })
+}
+
+pub spec fn has_enough_warning(visit: Visit, session: Session, timing: Timing) -> Bool {
+  start = session.time.start
+  (start - timing.now).micros() >= timing.notice.micros() + 60_000_000 * visit.journey_minutes
+    or (start == visit.original.start and start == visit.session.time.start)
 }
 
 pub spec fn uses_its_allowance(visit: Visit, session: Session) -> Bool {
