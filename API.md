@@ -40,7 +40,7 @@ A visit takes one table, and one seat for each visitor. It has these fields:
 | `session` | The session that it's in now, as above |
 | `original` | `{"session", "start"}`: the id and start of the session that this closure displaced it from |
 | `resident` | The resident's id |
-| `allowance` | `{"id", "valid": {"start", "end"}}`: the one allowed visit that the booking uses. May be null |
+| `allowance` | `{"id", "valid": {"start", "end"}}`: the one allowed visit that the booking uses. Its id is unique among that resident's. May be null |
 | `contact` | `{"name", "phone"}`. The phone may be null |
 | `visitors` | A list of `{"id", "is_child", "accompanied_by"}`. The last is the id of a child's adult, and may be null |
 | `access_needs` | A list of words, each of which has to be in the session's `access`, spelled the same |

@@ -5,9 +5,10 @@
 - **Do cancellations or journeys count for more?** For now, more earlier cancellations come first, and the longer journey decides between equals.
 - **Should a family with no new time get a message too?** For now they don't. They go on the call list, so that a person gives them the bad news and can look for another time.
 - **Should a family with priority accept a later session so that another gets a visit at all?** For now they do, within the availability that they gave.
+- **May two bookings use the same allowed visit?** For now they may not, and the program doesn't choose between them. Neither is moved or announced, and both go on the call list until staff correct one or it's withdrawn. No place is kept for them meanwhile. It can only compare the readable visits of one closure, as they were last listed, so any other double use is for the bookings server to refuse.
 
 ## Rules that must always hold
-1. A moved visit uses exactly one of the resident's allowed visits.
+1. A moved visit uses exactly one of the resident's allowed visits, which no other booking uses.
 2. No family is told a new time before it is confirmed.
 3. No family is sent the same notice twice.
 4. Children are always booked with their accompanying adult.

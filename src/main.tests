@@ -46,6 +46,33 @@ test "--notice keeps a family out of a session that's too soon" {
   })
 }
 
+test "two bookings on one allowed visit are left for staff, until one of them gives it up" {
+  ann = visit_by("ann")
+  bob = Visit { ..visit_by("bob"), resident: ann.resident, allowance: ann.allowance }
+  with_closure([ann, bob, visit_by("cat")], [session_on(3), session_on(4), session_on(5)], () => {
+    run = run_command("C1")
+    expect run.stdout.starts_with("Call list: 2 families")
+    expect run.stdout.count("No new time. Another booking names the same allowed visit") == 2
+    expect Peers.placements() == "ann:closed bob:closed cat:day3"
+      and Peers.recipients() == "phone-cat"
+
+    Peers.visits[0].status = :withdrawn
+    expect run_command("C1").exit_code == 0
+    expect Peers.placements() == "ann:closed bob:day4 cat:day3"
+      and Peers.recipients() == "phone-bob phone-cat"
+  })
+}
+
+test "a booking that staff moved isn't announced while another names its allowed visit" {
+  ann = Visit { ..visit_by("ann"), session: session_on(3), moves: 1 }
+  bob = Visit { ..visit_by("bob"), resident: ann.resident, allowance: ann.allowance }
+  with_closure([ann, bob], [session_on(4)], () => {
+    run = run_command("C1")
+    expect run.stdout.starts_with("Call list: 2 families") and not run.stdout.contains("3 Mar")
+    expect Peers.placements() == "ann:day3 bob:closed" and Peers.recipients() == ""
+  })
+}
+
 // ## Moves that go wrong
 
 fn ann_and_bob() -> List<Visit> { [visit_by("ann"), visit_by("bob")] }

@@ -25,13 +25,14 @@ fn Progress.is_in_doubt(self, id: Id) -> Bool { @setbacks.get(id) is some(:uncon
 
 // Plans for the visits that still need moving, and notes why each would stay if the run ended now.
 fn Progress.next_moves(edit self, closure: Closure, timing: Timing) -> List<Move> {
-  var waiting = List<Visit>()
-  for id, record in closure.visits {
-    @listed[id] = record
-    if record is some(visit) and visit.needs_moving() and @refusals_of(id) < max_refusals {
-      waiting.push(visit)
-    }
-  }
+  for id, record in closure.visits { @listed[id] = record }
+
+  readable = closure.visits.filter_map((_, record) => record)
+  waiting = readable.filter(
+    visit => visit.needs_moving()
+      and not visit.shares_allowance(readable)
+      and @refusals_of(visit.id) < max_refusals
+  )
 
   // A move that's in doubt may still happen, so its family stays in the plan to keep them a place.
   moves = plan.plan(waiting, Openings { sessions: closure.sessions, refusals: @refusals, timing })

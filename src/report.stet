@@ -47,6 +47,7 @@ pub fn Report.of(families: [Family]) -> Report {
 table obstacle_text(obstacle: Obstacle) -> Str {
   :lacks_adult       => "The party has no adult, or a child's accompanying adult isn't in it."
   :no_allowance      => "The booking has no allowed visit that covers it."
+  :shared_allowance  => "Another booking names the same allowed visit, so put that right first."
   :room_closed       => "The booking is in a closed session. It changed during this run, so run it again."
   :room_reopened     => "The booking is in its original session, which is open again."
   :awaiting_approval => "The move is awaiting approval."

@@ -42,9 +42,15 @@ fn send_once(messenger: Messages, booking: Confirmed, local: Zone) -> Reach {
 }
 
 // The booking is read again here, so what's said never rests on what a move was meant to do.
-fn tell(server: Bookings, messenger: Messages, displaced: Displaced, local: Zone) -> Outcome {
+fn tell(
+  server: Bookings,
+  messenger: Messages,
+  displaced: Displaced,
+  listed: [Visit],
+  local: Zone,
+) -> Outcome {
   visit = server.visit(displaced.id) catch e { return :unchecked(e.operator_message()) }
-  match visit.standing() {
+  match visit.standing(listed) {
     :confirmed(booking) => :rebooked(booking, send_once(messenger, booking, local))
     :unsettled(obstacle) => :unsettled(visit, obstacle)
     :withdrawn => :withdrawn(visit)
@@ -57,9 +63,10 @@ pub fn tell_all(
   all: [Displaced],
   local: Zone,
 ) -> List<Family> {
+  listed = all.filter_map(displaced => displaced.visit)
   tasks.map(all, max_tasks: families_at_once, displaced => Family {
     displaced,
-    outcome: tell(server, messenger, displaced, local),
+    outcome: tell(server, messenger, displaced, listed, local),
   })
 }
 

@@ -82,6 +82,19 @@ pub fn Visit.is_allowed_at(self, time: Period) -> Bool {
   @allowance is some(allowance) and allowance.valid.covers(time)
 }
 
+// Whether another booking names this one's allowed visit. Only staff can say whose it is.
+pub fn Visit.shares_allowance(self, listed: [Visit]) -> Bool {
+  claim result == not has_allowance_to_itself(self, listed)
+
+  allowance = @allowance else return false
+  listed.any(
+    other => other.resident == @resident
+      and other.allowance?.id == allowance.id
+      and other.id != @id
+      and other.status is not :withdrawn
+  )
+}
+
 fn Visit.is_free_at(self, time: Period) -> Bool {
   @availability.any(period => period.covers(time)) and not @busy.any(busy => busy.overlaps(time))
 }
@@ -143,7 +156,13 @@ pub fn suits(visit: Visit, session: Session, timing: Timing) -> Bool {
 }
 
 // Why a visit has no new time that its family may be given.
-pub type Obstacle = lacks_adult | no_allowance | room_closed | room_reopened | awaiting_approval
+pub type Obstacle =
+  | lacks_adult
+  | no_allowance
+  | shared_allowance
+  | room_closed
+  | room_reopened
+  | awaiting_approval
 
 // A booking whose new time may be given to its family.
 pub type Confirmed { pub readonly visit: Visit }
@@ -151,15 +170,18 @@ pub type Confirmed { pub readonly visit: Visit }
 
 pub type Standing = confirmed(Confirmed) | withdrawn | unsettled(Obstacle)
 
-// This goes by the server's record alone, so it doesn't matter who made the move, or in which run.
-pub fn Visit.standing(self) -> Standing {
-  claim (result is :confirmed(_)) == has_confirmed_new_time(self)
+// This goes by the server's records alone, so it doesn't matter who made the move, or in which run.
+// `listed` is the closure's visits, and may include an older record of this one.
+pub fn Visit.standing(self, listed: [Visit]) -> Standing {
+  claim (result is :confirmed(_))
+    == (has_confirmed_new_time(self) and has_allowance_to_itself(self, listed))
   claim if result is :confirmed(booking) { booking.visit == self }
   claim (result is :withdrawn) == (@status is :withdrawn)
 
   if @status is :withdrawn { return :withdrawn }
   if not @has_its_adults() { return :unsettled(:lacks_adult) }
   if @allowance is none { return :unsettled(:no_allowance) }
+  if @shares_allowance(listed) { return :unsettled(:shared_allowance) }
   if not @session.is_open { return :unsettled(:room_closed) }
   if not @is_allowed_at(@session.time) { return :unsettled(:no_allowance) }
   if @session.id == @original.session { return :unsettled(:room_reopened) }
@@ -203,6 +225,19 @@ pub spec fn uses_its_allowance(visit: Visit, session: Session) -> Bool {
   visit.allowance is some(allowance)
     and allowance.valid.start <= session.time.start
     and session.time.end <= allowance.valid.end
+}
+
+pub spec fn has_allowance_to_itself(visit: Visit, listed: [Visit]) -> Bool {
+  every other in listed {
+    other.id == visit.id or other.status is :withdrawn or not use_one_allowance(visit, other)
+  }
+}
+
+pub spec fn use_one_allowance(a: Visit, b: Visit) -> Bool {
+  a.resident == b.resident
+    and a.allowance is some(one)
+    and b.allowance is some(other)
+    and one.id == other.id
 }
 
 pub spec fn children_are_accompanied(visit: Visit) -> Bool {

@@ -76,15 +76,31 @@ test "a family that was moved to another time needs notice to come at their firs
 
 test "a booking is only confirmed if everything about it is in order" {
   moved = Visit { ..visit_by("ann"), session: session_on(5) }
-  expect moved.standing() is :confirmed(_)
-  expect visit_by("ann").standing() == :unsettled(:room_closed)
-  expect Visit { ..moved, status: :withdrawn }.standing() == :withdrawn
-  expect Visit { ..moved, status: :pending }.standing() == :unsettled(:awaiting_approval)
-  expect Visit { ..moved, visitors: [child("kit", "ann")] }.standing() == :unsettled(:lacks_adult)
+  expect moved.standing([]) is :confirmed(_)
+  expect visit_by("ann").standing([]) == :unsettled(:room_closed)
+  expect Visit { ..moved, status: :withdrawn }.standing([]) == :withdrawn
+  expect Visit { ..moved, status: :pending }.standing([]) == :unsettled(:awaiting_approval)
+  expect Visit { ..moved, visitors: [child("kit", "ann")] }.standing([]) == :unsettled(:lacks_adult)
 
   allowance: Allowance? = each(none, some(Allowance { id: "expired", valid: hours(2, 0, 24) }))
-  expect Visit { ..moved, allowance }.standing() == :unsettled(:no_allowance)
+  expect Visit { ..moved, allowance }.standing([]) == :unsettled(:no_allowance)
 
   reopened = Session { ..visit_by("ann").session, is_open: true }
-  expect Visit { ..moved, session: reopened }.standing() == :unsettled(:room_reopened)
+  expect Visit { ..moved, session: reopened }.standing([]) == :unsettled(:room_reopened)
+}
+
+test "an allowed visit is only shared with another booking that the same resident still has" {
+  ann = Visit { ..visit_by("ann"), session: session_on(5) }
+  bob = Visit { ..visit_by("bob"), resident: ann.resident, allowance: ann.allowance }
+  expect ann.standing([ann, Visit { ..bob, status: each(:confirmed, :pending) }])
+    == :unsettled(:shared_allowance)
+
+  others = [
+    visit_by("ann"),
+    Visit { ..bob, status: :withdrawn },
+    Visit { ..bob, resident: "someone else" },
+    Visit { ..bob, allowance: visit_by("bob").allowance },
+    Visit { ..bob, allowance: none },
+  ]
+  expect ann.standing(others) is :confirmed(_)
 }
