@@ -28,6 +28,13 @@ claim before messages.Messages.send(_, booking, _, _) inside telling.tell {
     and not messages.Messages.send called
 }
 
+// Only move_all moves a visit, so its claims cover every move, and it's given the user's --notice.
+claim never uses bookings.Bookings.move except [moving.move_all]
+
+claim before moving.move_all(_, _, notice) {
+  any cli.read<Options>(_, _, _, _, _) returned options { notice == options.notice }
+}
+
 // There's no other way to reach the servers.
 claim never uses network except [
   bookings.Bookings.closure,

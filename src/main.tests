@@ -6,8 +6,8 @@ import server/scenarios {
   set_peer_behavior, start_command, wait,
 }
 import ./fakes { Servers }
-import ./samples { adult, child, march, session_on, visit_by }
-import ./visits { Contact, Original, Session, Visit }
+import ./samples { adult, child, closed_session, march, session_on, visit_by }
+import ./visits { Contact, Id, Original, Period, Session, Visit }
 
 with scenarios
 with Peers = Servers {}
@@ -70,6 +70,60 @@ test "a booking that staff moved isn't announced while another names its allowed
     run = run_command("C1")
     expect run.stdout.starts_with("Call list: 2 families") and not run.stdout.contains("3 Mar")
     expect Peers.placements() == "ann:day3 bob:closed" and Peers.recipients() == ""
+  })
+}
+
+// ## The present time
+
+fn session_in(delay: Duration, id: Id) -> Session {
+  start = Clock.now() + delay
+  Session { ..session_on(3), id, time: Period { start, end: start + 2h } }
+}
+
+// A visit that was booked for the same time as this session, in a room that has closed.
+fn visit_during(session: Session, name: Id) -> Visit {
+  Visit {
+    ..visit_by(name),
+    session: Session { ..closed_session(), time: session.time },
+    original: Original { session: "closed", start: session.time.start },
+  }
+}
+
+test "the notice and the journey are counted from the present time" {
+  (command, notice) = each(("C1", 24h), ("C1 --notice 40h", 40h))
+  with_closure([visit_by("ann")], [], () => {
+    // The nearer of these to the old time is the one that's too soon.
+    Peers.visits[0].original.start = Clock.now()
+    Peers.sessions = [
+      session_in(notice + 30m - 1s, "too-soon"),
+      session_in(notice + 30m + 5s, "in-time"),
+    ]
+    expect run_command(command).exit_code == 0
+    expect Peers.placements() == "ann:in-time"
+  })
+}
+
+test "another room at the same time is only taken if that time is still to come" {
+  (delay, placement) = each((5s, "ann:same-time"), (0s, "ann:day4"))
+  with_closure([], [], () => {
+    same_time = session_in(delay, "same-time")
+    Peers.open_with([visit_during(same_time, "ann")], [same_time, session_on(4)])
+    expect run_command("C1").exit_code == 0
+    expect Peers.placements() == placement
+  })
+}
+
+test "a session that begins while other families are being moved is given up for a later one" {
+  with_closure([], [], () => {
+    same_time = Session { ..session_in(2s, "same-time"), free_tables: 2 }
+    Peers.open_with(
+      [visit_by("ann"), visit_during(same_time, "bob")],
+      [same_time, session_on(3), session_on(4)],
+    )
+    Peers.visits[0].times_canceled = 1
+    set_peer_behavior("bookings", Behavior { path: "/closures/C1/visits/ann/move", delay: 4s })
+    run = run_command("C1")
+    expect Peers.placements() == "ann:day3 bob:day4" and run.exit_code == 0
   })
 }
 

@@ -1,7 +1,7 @@
 // Carries out a plan, and makes a new one whenever a move doesn't go through.
 import ./bookings { Bookings, Closure }
 import ./plan { Move, Openings, Refusal }
-import ./visits { Id, Timing, Visit }
+import ./visits { Id, Timing, Visit, can_attend, suits }
 
 // After this many, a person is likelier to get somewhere than another try is.
 const max_refusals = 5
@@ -17,6 +17,12 @@ type Progress {
   listed: Map<Id, Visit?> = Map(),
   setbacks: Map<Id, Setback> = Map(),
   refusals: List<Refusal> = [],
+}
+
+fn timing_now(notice: Duration) -> Timing {
+  claim last Clock.now returned now and result.now == now and result.notice == notice
+
+  Timing { now: Clock.now(), notice }
 }
 
 fn Progress.refusals_of(self, id: Id) -> Size { @refusals.count(refusal => refusal.visit == id) }
@@ -69,10 +75,11 @@ fn Progress.make_move(edit self, server: Bookings, move: Move) -> Bool {
   false
 }
 
-// Stops at the first move that isn't accepted, since the later ones could take that family's other
-// choices. Returns whether they were all accepted.
-fn Progress.make_moves(edit self, server: Bookings, moves: [Move]) -> Bool {
+// Stops at the first move that has become too soon or isn't accepted, since the later ones could
+// take that family's other choices. Returns whether they were all accepted.
+fn Progress.make_moves(edit self, server: Bookings, moves: [Move], notice: Duration) -> Bool {
   for move in moves {
+    if not suits(move.visit, move.session, timing_now(notice)) { return false }
     if not @make_move(server, move) { return false }
   }
 
@@ -81,10 +88,20 @@ fn Progress.make_moves(edit self, server: Bookings, moves: [Move]) -> Bool {
 
 // Moves as many visits as it can, and returns every displaced visit, moved or not.
 pub fn move_all(server: Bookings, first: Closure, notice: Duration) -> List<Displaced> {
+  // Each plan is made for the time that the clock has just given, and for the notice asked for.
+  claim before plan.plan(_, openings) {
+    last timing_now(notice) returned timing and openings.timing == timing
+  }
+
+  // A move is only asked for while the family can still attend, however long the earlier ones took.
+  claim before Bookings.move(_, move) {
+    last timing_now(notice) returned timing and can_attend(move.visit, move.session, timing)
+  }
+
   var progress = Progress {}, closure = copy first
   loop {
-    moves = progress.next_moves(closure, Timing { now: Clock.now(), notice })
-    if progress.make_moves(server, moves) { break }
+    moves = progress.next_moves(closure, timing_now(notice))
+    if progress.make_moves(server, moves, notice) { break }
 
     closure = server.closure() catch e {
       Log.line("rebook: can't read the closure again, so no more visits will be moved: {e}")
