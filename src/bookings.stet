@@ -15,15 +15,39 @@ pub fn for_closure(closure_id: Id) -> Bookings {
   Bookings { api: service.with_retries(api), closure_id }
 }
 
-pub data Closure {
-  zone: zone.Zone,
+pub type Closure {
+  pub readonly zone: zone.Zone,
   // A record that can't be read is none here, so that it doesn't hold up the other families.
-  visits: Map<Id, Visit?>,
-  sessions: List<Session>,
+  pub readonly visits: Map<Id, Visit?>,
+  pub readonly sessions: List<Session>,
+}
+  // No visit or session is listed twice, which a plan's claims rely on.
+  claim every id, record in @visits {
+    if record is some(visit) { visit.id == id }
+  }
+  claim @sessions.all_distinct(session => session.id)
+
+// The visits whose records could be read.
+pub fn Closure.readable(self) -> List<Visit> {
+  claim every _, record in @visits {
+    if record is some(visit) { result.has(visit) }
+  }
+
+  claim every visit in result {
+    @visits.get(visit.id) is some(some(listed)) and listed == visit
+  }
+
+  claim result.all_distinct(visit => visit.id)
+
+  @visits.filter_map((_, record) => record)
 }
 
 data ClosureReply is Json { time_zone: Text, visits: List<json.RawJson>, sessions: List<Session> }
 data Identified is Json { id: Id }
+
+fn id_of(record: json.RawJson) -> Id fails error.Error {
+  record.decode<Identified>().id catch e { fail error.other("a visit has no id: {e}") }
+}
 
 pub fn Bookings.closure(self) -> Closure fails error.Error {
   reply = @api.get_json<ClosureReply>("/closures/{@closure_id}")
@@ -32,8 +56,9 @@ pub fn Bookings.closure(self) -> Closure fails error.Error {
 
   var by_id = Map<Id, Visit?>()
   for record in reply.visits {
-    id = record.decode<Identified>().id catch e { fail error.other("a visit has no id: {e}") }
-    by_id[id] = json.try_decode<Visit>(record.text())
+    visit = json.try_decode<Visit>(record.text())
+    id = visit?.id else id_of(record)
+    by_id[id] = visit
   }
 
   session_ids = Set.of(reply.sessions.map(session => session.id))
@@ -73,12 +98,21 @@ fn move_body(move: Move) -> Text {
   })
 }
 
+fn Bookings.move_path(self, visit: Id) -> Url { "/closures/{@closure_id}/visits/{visit}/move" }
+
 pub type MoveResult = accepted | refused | unconfirmed(problem: Text)
 
 // The request names the booking's version, so the server can't carry it out twice.
 pub fn Bookings.move(self, move: Move) -> MoveResult {
-  path: Url = "/closures/{@closure_id}/visits/{move.visit.id}/move"
-  _ = @api.post(path, :json(move_body(move)), :repeatable) catch e {
+  // The one request is for this booking, and has the body that's proved above.
+  claim before web.Client.post(_, url, body, _) {
+    url == @move_path(move.visit.id) and body is :json(sent) and sent == move_body(move)
+  }
+
+  claim web.Client.post.calls.size == 1
+  claim never uses network except [web.Client.post]
+
+  _ = @api.post(@move_path(move.visit.id), :json(move_body(move)), :repeatable) catch e {
     if e.code == "409" and e.had_no_effect() { return :refused }
     return :unconfirmed(e.operator_message())
   }

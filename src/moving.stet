@@ -1,7 +1,7 @@
 // Carries out a plan, and makes a new one whenever a move doesn't go through.
 import ./bookings { Bookings, Closure }
 import ./plan { Move, Openings, Refusal }
-import ./visits { Id, Timing, Visit, can_attend, suits }
+import ./visits { Id, Timing, Visit, can_attend, has_allowance_to_itself, suits }
 
 // After this many, a person is likelier to get somewhere than another try is.
 const max_refusals = 5
@@ -31,9 +31,24 @@ fn Progress.is_in_doubt(self, id: Id) -> Bool { @setbacks.get(id) is some(:uncon
 
 // Plans for the visits that still need moving, and notes why each would stay if the run ended now.
 fn Progress.next_moves(edit self, closure: Closure, timing: Timing) -> List<Move> {
+  // Every family that may be moved is in the plan, once, and it has all of the sessions.
+  claim before plan.plan(waiting, openings) {
+    openings.sessions == closure.sessions
+      and openings.refusals == (old self).refusals
+      and waiting.all_distinct(visit => visit.id)
+      and every visit in closure.readable() {
+        waiting.has(visit)
+          or not may_be_moved(visit, closure)
+          or (old self).refusals.count(refusal => refusal.visit == visit.id) >= 5
+      }
+  }
+
+  claim result.all_distinct(move => move.visit.id)
+  claim every move in result { may_be_moved(move.visit, closure) }
+
   for id, record in closure.visits { @listed[id] = record }
 
-  readable = closure.visits.filter_map((_, record) => record)
+  readable = closure.readable()
   waiting = readable.filter(
     visit => visit.needs_moving()
       and not visit.shares_allowance(readable)
@@ -78,6 +93,13 @@ fn Progress.make_move(edit self, server: Bookings, move: Move) -> Bool {
 // Stops at the first move that has become too soon or isn't accepted, since the later ones could
 // take that family's other choices. Returns whether they were all accepted.
 fn Progress.make_moves(edit self, server: Bookings, moves: [Move], notice: Duration) -> Bool {
+  // The moves are made in the plan's order, and each only if all before it were accepted.
+  claim before Bookings.move(_, move) {
+    Bookings.move.calls.size < moves.size
+      and move == moves[Bookings.move.calls.size]
+      and every Bookings.move(_, _) returned answer { answer is :accepted }
+  }
+
   for move in moves {
     if not suits(move.visit, move.session, timing_now(notice)) { return false }
     if not @make_move(server, move) { return false }
@@ -98,8 +120,17 @@ pub fn move_all(server: Bookings, first: Closure, notice: Duration) -> List<Disp
     last timing_now(notice) returned timing and can_attend(move.visit, move.session, timing)
   }
 
+  // It goes by the latest list that was read.
+  claim before Bookings.move(_, move) {
+    (Bookings.closure never called and may_be_moved(move.visit, first))
+      or (last Bookings.closure returned latest and may_be_moved(move.visit, latest))
+  }
+
   var progress = Progress {}, closure = copy first
   loop {
+    invariant (Bookings.closure never called and identical(closure, first))
+      or (last Bookings.closure returned latest and identical(closure, latest))
+
     moves = progress.next_moves(closure, timing_now(notice))
     if progress.make_moves(server, moves, notice) { break }
 
@@ -110,4 +141,15 @@ pub fn move_all(server: Bookings, first: Closure, notice: Duration) -> List<Disp
   }
 
   progress.listed.map((id, visit) => Displaced { id, visit, setback: progress.setbacks.get(id) })
+}
+
+// ## Terms for the claims
+
+// A visit that this list shows in a closed session, that's still wanted, and whose allowed visit no
+// other booking on the list names.
+spec fn may_be_moved(visit: Visit, closure: Closure) -> Bool {
+  closure.readable().has(visit)
+    and not visit.session.is_open
+    and visit.status is not :withdrawn
+    and has_allowance_to_itself(visit, closure.readable())
 }

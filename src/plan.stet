@@ -109,7 +109,10 @@ pub fn plan(visits: [Visit], openings: Openings) -> List<Move> {
     visits.has(move.visit) and openings.sessions.has(move.session)
   }
 
-  claim if has_distinct_ids(openings.sessions) { none_overfilled(openings.sessions, result) }
+  claim if openings.sessions.all_distinct(session => session.id) {
+    none_overfilled(openings.sessions, result)
+  }
+
   claim nobody_double_booked(result)
 
   // No visit gets two moves, which would use its one allowed visit twice.
@@ -150,14 +153,6 @@ pub fn plan(visits: [Visit], openings: Openings) -> List<Move> {
 }
 
 // ## Terms for the claims
-
-spec fn has_distinct_ids(sessions: [Session]) -> Bool {
-  every a in sessions {
-    every b in sessions {
-      if a.id == b.id { a == b }
-    }
-  }
-}
 
 spec fn tables_taken(session: Session, moves: [Move]) -> Int {
   moves.count(move => move.session.id == session.id)
