@@ -137,7 +137,10 @@ fn Servers.deliver(edit self, id: Str, message: Message) {
     london.format("confirmed for %a %-d %b %Y at %H:%M", visit.session.time.start)
   )
 
-  // Nor have they had the same notice under another id.
+  // The id is that of their own booking's latest move.
+  expect id == "{visit.id}-{visit.moves}"
+
+  // They haven't had the same notice under another id.
   expect not @messages.any((_, earlier) => earlier == message)
 
   @messages[id] = message

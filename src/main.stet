@@ -28,6 +28,11 @@ claim before messages.Messages.send(_, booking, _, _) inside telling.tell {
     and not messages.Messages.send called
 }
 
+// Times are given by the clocks of the closure's own zone.
+claim before messages.Messages.send(_, _, _, local) {
+  any bookings.Bookings.closure(_) returned closure { local == closure.zone }
+}
+
 // Only move_all moves a visit, so its claims cover every move, and it's given the user's --notice.
 claim never uses bookings.Bookings.move except [moving.move_all]
 

@@ -209,6 +209,28 @@ test "only a family that was moved is told, and a second run changes and sends n
   })
 }
 
+test "references that look alike, or that have to be escaped, each get their own notice" {
+  names: List<Id> = ["V1", "V1-1", "v1", "V1 ", "V1%20", "V1/1", "V1?1", "V1#1", "Vé"]
+  with_closure(
+    names.map(name => visit_by(name)),
+    [Session { ..session_on(3), free_tables: 9, free_seats: 9 }],
+    () => {
+      expect run_command("C1").exit_code == 0
+      expect Peers.messages.size == names.size
+      for name in names { expect Peers.messages.get("{name}-1")?.to == "phone-{name}" }
+    },
+  )
+}
+
+test "a notice and the list give the time by the prison's clocks" {
+  with_closure([visit_by("ann")], [session_on(29)], () => {
+    expect run_command("C1").stdout.contains("Confirmed for Mon 29 Mar 2027 at 15:00 until 17:00")
+    expect Peers.messages.get("ann-1")?.text
+      == "Sorry, your visit on Tue 2 Mar 2027 at 14:00 has had to move because a room is closed. "
+        + "It is now confirmed for Mon 29 Mar 2027 at 15:00 until 17:00, in Garden Room. Booking ann."
+  })
+}
+
 test "a move that awaits approval is only announced once it's approved" {
   with_closure([Visit { ..visit_by("ann"), status: :pending }], [session_on(3)], () => {
     run = run_command("C1")

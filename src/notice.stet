@@ -6,11 +6,26 @@ import ./visits { Confirmed, Visit }
 // do here, since any edit to the booking changes it.
 pub fn id(visit: Visit) -> Text { "{visit.id}-{visit.moves}" }
 
+// A notice keeps its id whatever else changes, so it can't go twice. No other notice has that id,
+// so the message server can't take it for one that it has already sent.
+pub proof fn each_notice_has_its_own_id(a: Visit, b: Visit) {
+  claim (id(a) == id(b)) == (a.id == b.id and a.moves == b.moves)
+}
+
 pub fn day_and_time(moment: Moment, local: Zone) -> Text {
   local.format("%a %-d %b %Y at %H:%M", moment)
 }
 
 pub fn new_time(booking: Confirmed, local: Zone) -> Text {
+  // It's the date, start, end and room of the session that the booking is in.
+  spec session = booking.visit.session
+  claim result
+    == local.format("%a %-d %b %Y at %H:%M", session.time.start)
+      + " until "
+      + local.format("%H:%M", session.time.end)
+      + ", in "
+      + session.room
+
   visit = booking.visit
   time = visit.session.time
   "{day_and_time(time.start, local)} until {local.format("%H:%M", time.end)}, in {visit.session.room}"
@@ -18,6 +33,8 @@ pub fn new_time(booking: Confirmed, local: Zone) -> Text {
 
 // Others may see a family's phone, so this names neither the prison nor the resident.
 pub fn text(booking: Confirmed, local: Zone) -> Text {
+  claim result.ends_with("confirmed for {new_time(booking, local)}. Booking {booking.visit.id}.")
+
   visit = booking.visit
   "Sorry, your visit on {day_and_time(visit.original.start, local)} has had to move because a room "
     + "is closed. It is now confirmed for {new_time(booking, local)}. Booking {visit.id}."

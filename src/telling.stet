@@ -4,7 +4,7 @@ import zone { Zone }
 import ./bookings { Bookings }
 import ./messages { Delivery, Messages }
 import ./moving { Displaced }
-import ./visits { Confirmed, Obstacle, Visit }
+import ./visits { Confirmed, Obstacle, Visit, has_allowance_to_itself }
 
 // Enough that a server that hangs doesn't hold up the call list for long.
 const families_at_once = 8
@@ -49,6 +49,9 @@ fn tell(
   listed: [Visit],
   local: Zone,
 ) -> Outcome {
+  // No notice goes out for a booking whose allowed visit another one names.
+  claim before Messages.send(_, booking, _, _) { has_allowance_to_itself(booking.visit, listed) }
+
   visit = server.visit(displaced.id) catch e { return :unchecked(e.operator_message()) }
   match visit.standing(listed) {
     :confirmed(booking) => :rebooked(booking, send_once(messenger, booking, local))
@@ -63,6 +66,12 @@ pub fn tell_all(
   all: [Displaced],
   local: Zone,
 ) -> List<Family> {
+  claim before tell(_, _, _, others, _) {
+    every displaced in all {
+      if displaced.visit is some(visit) { others.has(visit) }
+    }
+  }
+
   listed = all.filter_map(displaced => displaced.visit)
   tasks.map(all, max_tasks: families_at_once, displaced => Family {
     displaced,
