@@ -33,6 +33,15 @@ claim before messages.Messages.send(_, _, _, local) {
   any bookings.Bookings.closure(_) returned closure { local == closure.zone }
 }
 
+// What's printed is the report's text, and nothing else apart from --help.
+claim never uses Stdout except [io.write_stdout, cli.read, cli.report]
+
+claim before io.write_stdout(bytes) {
+  last Report.text(_, local) returned text
+    and bytes == text.bytes
+    and any bookings.Bookings.closure(_) returned closure { local == closure.zone }
+}
+
 // Only move_all moves a visit, so its claims cover every move, and it's given the user's --notice.
 claim never uses bookings.Bookings.move except [moving.move_all]
 

@@ -7,7 +7,7 @@ import server/scenarios {
 }
 import ./fakes { Servers }
 import ./samples { adult, child, closed_session, march, session_on, visit_by }
-import ./visits { Contact, Id, Original, Period, Session, Visit }
+import ./visits { Allowance, Contact, Id, Original, Period, Session, Visit }
 
 with scenarios
 with Peers = Servers {}
@@ -398,6 +398,79 @@ test "a moved booking that can't be read back is listed without its new time" {
     run = run_command("C1")
     expect run.stdout.contains("ann, phone-ann") and run.stdout.contains("look it up")
     expect not run.stdout.contains("3 Mar") and Peers.recipients() == ""
+  })
+}
+
+// Nothing else in these tests has this day, these times or this room.
+fn telltale_session() -> Session {
+  start = march(18, 11) + 25m
+  Session {
+    ..session_on(18),
+    id: "telltale",
+    room: "Annex",
+    time: Period { start, end: start + 2h },
+  }
+}
+
+fn expect_no_new_time(run: CommandResult, news: Str) {
+  expect run.stdout.contains("\n  {news}") and Peers.recipients() == ""
+  for clue in ["Thu", "18 Mar", "03-18", "11:25", "13:25", "Annex", "telltale", "Confirmed"] {
+    expect not run.stdout.contains(clue)
+  }
+}
+
+test "a moved booking that isn't confirmed is listed with the reason, and without its time" {
+  session = telltale_session()
+  moved = Visit { ..visit_by("ann"), session, moves: 1 }
+  ends_too_soon = Allowance {
+    id: "a",
+    valid: Period { start: march(1, 0), end: session.time.end - 1s },
+  }
+
+  (visit, news) = each(
+    (Visit { ..moved, allowance: ends_too_soon }, "No new time. The booking has no allowed visit"),
+    (Visit { ..moved, allowance: none }, "No new time. The booking has no allowed visit"),
+    (Visit { ..moved, visitors: [child("kit", "ann")] }, "No new time. The party has no adult"),
+    (Visit { ..moved, status: :pending }, "No new time. The move is awaiting approval."),
+    (Visit { ..moved, status: :withdrawn }, "They have withdrawn."),
+    (Visit { ..moved, session: Session { ..session, is_open: false } }, "No new time. No session"),
+    (
+      Visit { ..moved, session: Session { ..session, id: "closed" } },
+      "No new time. The booking is in its original session",
+    ),
+  )
+  with_closure([visit], [], () => {
+    run = run_command("C1")
+    expect_no_new_time(run, news)
+    expect run.exit_code == if visit.status is :withdrawn { 0 } else { 1 }
+  })
+}
+
+test "the time that a failed move asked for isn't listed, even if the server's reply has it" {
+  (status, news) = each(
+    (PeerResponse.status(409), "No new time. The bookings server refused"),
+    (PeerResponse.status(422), "No new time. A move wasn't confirmed"),
+    (PeerResponse.status(500), "No new time. A move wasn't confirmed"),
+  )
+  body = each("Holding Thu 18 Mar at 11:25", `{"error":"Holding Thu 18 Mar at 11:25"}`)
+  with_closure([visit_by("ann")], [telltale_session()], () => {
+    set_peer_behavior("bookings", Behavior {
+      path: "/closures/C1/visits/ann/move",
+      response: status,
+      body,
+    })
+
+    expect_no_new_time(run_command("C1"), news)
+  })
+}
+
+test "a time in a record that can't be read isn't listed" {
+  record = json.encode(Visit { ..visit_by("ann"), session: telltale_session(), status: :pending })
+  body = record.replace("2027-03-18T11:25:00.000Z", "Thu 18 Mar at 11:25")
+  expect body != record
+  with_closure([visit_by("ann")], [], () => {
+    set_peer_behavior("bookings", Behavior { path: "/closures/C1/visits/ann", body })
+    expect_no_new_time(run_command("C1"), "The booking couldn't be read")
   })
 }
 

@@ -1,10 +1,10 @@
 // What staff are shown: who to call, and who needs nothing more.
 import printf
 import zone { Zone }
-import ./moving { Setback }
+import ./moving { Displaced, Setback }
 import ./notice
 import ./telling { Family, Reach }
-import ./visits { Obstacle, Visit }
+import ./visits { Obstacle, Session, Visit }
 
 pub type Report { pub readonly to_call: List<Family>, pub readonly settled: List<Family> }
 
@@ -76,6 +76,10 @@ fn reach_text(reach: Reach) -> Text {
 
 // Staff pass this on, so it has a new time only if that's confirmed.
 fn news(family: Family, local: Zone) -> Text {
+  claim if family.outcome is :rebooked(booking, _) {
+    result.starts_with("Confirmed for {notice.new_time(booking, local)}. ")
+  }
+
   match family.outcome {
     :rebooked(booking, reach) =>
       "Confirmed for {notice.new_time(booking, local)}. {reach_text(reach)}"
@@ -114,17 +118,77 @@ fn circumstances(visit: Visit, local: Zone) -> Text {
   parts.join(", ") + "."
 }
 
+fn call_entry(family: Family, local: Zone) -> List<Text> {
+  var lines: List<Text> = ["", heading(family)]
+  if latest_record(family) is some(visit) { lines.push("  {circumstances(visit, local)}") }
+  lines + ["  {news(family, local)}"]
+}
+
+fn settled_entry(family: Family, local: Zone) -> List<Text> {
+  ["", heading(family), "  {news(family, local)}"]
+}
+
 pub fn Report.text(self, local: Zone) -> Text {
   var lines: List<Text> = ["Call list: {@to_call.size.with_noun("family", "families")}"]
-  for family in @to_call {
-    lines += ["", heading(family)]
-    if latest_record(family) is some(visit) { lines.push("  {circumstances(visit, local)}") }
-    lines.push("  {news(family, local)}")
-  }
-
+  lines += @to_call.flat_map(family => call_entry(family, local))
   lines += ["", "No call needed: {@settled.size.with_noun("family", "families")}"]
-  for family in @settled { lines += ["", heading(family), "  {news(family, local)}"] }
+  lines += @settled.flat_map(family => settled_entry(family, local))
 
   // Names come from the server, and mustn't be able to forge a line or hide one.
   lines.map(line => printf.replace_control_chars(line) + "\n").join("")
+}
+
+// ## What the report can't give away
+
+// Staff read the report out to families. It would be the same if every booking that isn't confirmed
+// were in any other session, so it can't show such a session's time or room.
+pub proof fn unconfirmed_sessions_are_hidden(report: Report, other: Session, local: Zone) {
+  claim Report {
+    to_call: report.to_call.map(family => with_unconfirmed_in(other, family)),
+    settled: report.settled.map(family => with_unconfirmed_in(other, family)),
+  }.text(local) == report.text(local)
+
+  entries_hide_sessions(report.to_call, other, local)
+  entries_hide_sessions(report.settled, other, local)
+}
+
+proof fn entries_hide_sessions(families: [Family], other: Session, local: Zone) {
+  spec changed = families.map(family => with_unconfirmed_in(other, family))
+  claim changed.flat_map(family => call_entry(family, local))
+    == families.flat_map(family => call_entry(family, local))
+  claim changed.flat_map(family => settled_entry(family, local))
+    == families.flat_map(family => settled_entry(family, local))
+
+  prove every family in families {
+    call_entry(with_unconfirmed_in(other, family), local) == call_entry(family, local)
+      and settled_entry(with_unconfirmed_in(other, family), local) == settled_entry(family, local)
+  }
+
+  flat_map_same(
+    changed,
+    family => call_entry(family, local),
+    families,
+    family => call_entry(family, local),
+  )
+  flat_map_same(
+    changed,
+    family => settled_entry(family, local),
+    families,
+    family => settled_entry(family, local),
+  )
+}
+
+// Puts every record of this family's booking in that session, except one that was confirmed.
+spec fn with_unconfirmed_in(session: Session, family: Family) -> Family {
+  Family {
+    displaced: Displaced {
+      ..family.displaced,
+      visit: family.displaced.visit.map(visit => Visit { ..visit, session }),
+    },
+    outcome: match family.outcome {
+      :unsettled(visit, obstacle) => :unsettled(Visit { ..visit, session }, obstacle)
+      :withdrawn(visit) => :withdrawn(Visit { ..visit, session })
+      :rebooked(_, _) | :unchecked(_) => family.outcome
+    },
+  }
 }
