@@ -33,6 +33,23 @@ claim before messages.Messages.send(_, _, _, local) {
   any bookings.Bookings.closure(_) returned closure { local == closure.zone }
 }
 
+// Each step is given all that the one before it returned, so no family is lost between them.
+claim before moving.move_all(_, first, _) {
+  last bookings.Bookings.closure returned closure and identical(first, closure)
+}
+
+claim before telling.tell_all(_, _, all, _) { last moving.move_all returned moved and all == moved }
+
+claim before telling.await_deliveries(_, families, _) {
+  last telling.tell_all returned told and families == told
+}
+
+claim before Report.of(families) {
+  any telling.await_deliveries(_, followed, _) returned _ { families == followed }
+}
+
+claim before Report.text(listing, _) { last Report.of returned made and listing == made }
+
 // What's printed is the report's text, and nothing else apart from --help.
 claim never uses Stdout except [io.write_stdout, cli.read, cli.report]
 

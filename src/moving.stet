@@ -46,6 +46,10 @@ fn Progress.next_moves(edit self, closure: Closure, timing: Timing) -> List<Move
   claim result.all_distinct(move => move.visit.id)
   claim every move in result { may_be_moved(move.visit, closure) }
 
+  // Nobody who has been listed is forgotten.
+  claim every id, _ in closure.visits { @listed.has(id) }
+  claim every id, _ in (old self).listed { @listed.has(id) }
+
   for id, record in closure.visits { @listed[id] = record }
 
   readable = closure.readable()
@@ -100,6 +104,8 @@ fn Progress.make_moves(edit self, server: Bookings, moves: [Move], notice: Durat
       and every Bookings.move(_, _) returned answer { answer is :accepted }
   }
 
+  claim identical(@listed, (old self).listed)
+
   for move in moves {
     if not suits(move.visit, move.session, timing_now(notice)) { return false }
     if not @make_move(server, move) { return false }
@@ -110,6 +116,8 @@ fn Progress.make_moves(edit self, server: Bookings, moves: [Move], notice: Durat
 
 // Moves as many visits as it can, and returns every displaced visit, moved or not.
 pub fn move_all(server: Bookings, first: Closure, notice: Duration) -> List<Displaced> {
+  claim every id, _ in first.visits { result.any(displaced => displaced.id == id) }
+
   // Each plan is made for the time that the clock has just given, and for the notice asked for.
   claim before plan.plan(_, openings) {
     last timing_now(notice) returned timing and openings.timing == timing
@@ -130,6 +138,7 @@ pub fn move_all(server: Bookings, first: Closure, notice: Duration) -> List<Disp
   loop {
     invariant (Bookings.closure never called and identical(closure, first))
       or (last Bookings.closure returned latest and identical(closure, latest))
+    invariant every id, _ in first.visits { progress.listed.has(id) or closure.visits.has(id) }
 
     moves = progress.next_moves(closure, timing_now(notice))
     if progress.make_moves(server, moves, notice) { break }

@@ -38,6 +38,8 @@ pub fn Report.of(families: [Family]) -> Report {
       or family.outcome is :withdrawn(_)
   }
 
+  claim every family in result.to_call + result.settled { families.has(family) }
+
   Report {
     to_call: families.filter(family => not is_settled(family)).sorted_by(urgency),
     settled: families.filter(is_settled),

@@ -27,6 +27,14 @@ pub type Outcome =
 pub data Family { displaced: Displaced, outcome: Outcome }
 
 fn send_once(messenger: Messages, booking: Confirmed, local: Zone) -> Reach {
+  // A message only counts as sent or delivered on the message server's word about this notice.
+  claim if result is :sent(status) {
+    (any Messages.delivery(_, asked) returned answer {
+      asked == booking.visit and answer == status
+    })
+      or (any Messages.send(_, sent, _, _) returned answer { sent == booking and answer == status })
+  }
+
   visit = booking.visit
   earlier = messenger.delivery(visit) catch e { return :not_sent(e.operator_message()) }
   if earlier is some(delivery) { return :sent(delivery) }
@@ -49,6 +57,20 @@ fn tell(
   listed: [Visit],
   local: Zone,
 ) -> Outcome {
+  // The outcome is about the record that was read back for this family.
+  claim before Bookings.visit(_, id) { id == displaced.id }
+  claim if result is :rebooked(booking, reach) {
+    last Bookings.visit returned visit
+      and booking.visit == visit
+      and has_allowance_to_itself(visit, listed)
+      and last send_once(_, booking, _) returned answer
+      and answer == reach
+  }
+
+  claim if result is :withdrawn(_) {
+    last Bookings.visit returned visit and visit.status is :withdrawn
+  }
+
   // No notice goes out for a booking whose allowed visit another one names.
   claim before Messages.send(_, booking, _, _) { has_allowance_to_itself(booking.visit, listed) }
 
@@ -66,6 +88,12 @@ pub fn tell_all(
   all: [Displaced],
   local: Zone,
 ) -> List<Family> {
+  // Each family comes back, in order, with what `tell` found for them.
+  claim result.map(family => family.displaced) == all
+  claim every family in result {
+    any tell(_, _, displaced, _, _) returned outcome { family == Family { displaced, outcome } }
+  }
+
   claim before tell(_, _, _, others, _) {
     every displaced in all {
       if displaced.visit is some(visit) { others.has(visit) }
@@ -85,6 +113,8 @@ fn Family.awaits_delivery(self) -> Bool {
 
 // If the message server has nothing to say, what was known before still stands.
 fn Family.checked_again(self, messenger: Messages) -> Family {
+  claim is_followed_up(self, result)
+
   :rebooked(booking, _) = @outcome else return self
   if not @awaits_delivery() { return self }
 
@@ -95,11 +125,31 @@ fn Family.checked_again(self, messenger: Messages) -> Family {
 
 // Follows the messages that are still on their way, so that staff needn't call those that arrive.
 pub fn await_deliveries(messenger: Messages, edit families: List<Family>, wait: Duration) {
+  claim families.size == (old families).size
+  claim every at, family in families { is_followed_up((old families)[at], family) }
+
   deadline = Clock.monotonic() + wait
   while families.any(family => family.awaits_delivery()) {
+    invariant families.size == (old families).size
+    invariant every at, family in families { is_followed_up((old families)[at], family) }
+
     time_left = deadline - Clock.monotonic()
     if time_left <= 0s or tasks.sleep(min(time_between_checks, time_left)) is not :woke { return }
     families =
       tasks.map(families, max_tasks: families_at_once, family => family.checked_again(messenger))
   }
+}
+
+// ## Terms for the claims
+
+// Nothing has changed, unless the message server has given news of this family's own notice.
+spec fn is_followed_up(earlier: Family, later: Family) -> Bool {
+  later == earlier
+    or (later.displaced == earlier.displaced
+      and earlier.outcome is :rebooked(booking, _)
+      and later.outcome is :rebooked(same, :sent(status))
+      and same == booking
+      and any Messages.delivery(_, asked) returned answer {
+        asked == booking.visit and answer == status
+      })
 }
