@@ -58,8 +58,18 @@ pub fn Servers.recipients(self) -> Text {
 
 // ## The bookings server
 
+fn Servers.others_of_resident(self, visit: Visit) -> List<Visit> {
+  @visits.filter(
+    other => other.resident == visit.resident
+      and other.id != visit.id
+      and other.status != :withdrawn
+  )
+}
+
 fn Servers.record(self, visit: Visit) -> Text {
-  whole = json.encode(visit)
+  elsewhere = @others_of_resident(visit).filter(other => other.session.is_open)
+  whole =
+    json.encode(Visit { ..visit, busy: visit.busy + elsewhere.map(other => other.session.time) })
   if @garbled.has(visit.id) { whole.replace(`"visitors"`, `"people"`) } else { whole }
 }
 

@@ -6,8 +6,8 @@ import server/scenarios {
   set_peer_behavior, start_command, wait,
 }
 import ./fakes { Servers }
-import ./samples { adult, child, closed_session, march, session_on, visit_by }
-import ./visits { Allowance, Contact, Id, Original, Period, Session, Visit }
+import ./samples { adult, child, closed_session, hours, march, session_on, visit_by, whole_month }
+import ./visits { Allowance, Contact, Id, Original, Period, Session, Status, Visit }
 
 with scenarios
 with Peers = Servers {}
@@ -606,5 +606,80 @@ test "if the bookings server goes down partway, the list comes soon and has ever
     )
     expect run.stdout.starts_with("Call list: 40 families") and Clock.now() - start < 3m
     expect Peers.recipients() == ""
+  })
+}
+
+// ## Generated closures
+// There are few of everything, so that families often share a resident, an allowed visit or a
+// table. Moves are refused often, so most runs take several plans.
+
+type Few = Int where 0 <= it <= 2
+
+data Applicant {
+  canceled: Few,
+  resident: Few,
+  allowance: Few,
+  status: Status,
+  answers: [Answer; 3],
+}
+
+// What stands between a family and each of the three sessions.
+type Answer = welcome | unavailable | barred
+
+fn applicant_visit(name: Id, applicant: Applicant) -> Visit {
+  var availability = List<Period>()
+  for day, answer in applicant.answers {
+    if answer is not :unavailable { availability.push(hours(5 + day, 0, 24)) }
+  }
+
+  Visit {
+    ..visit_by(name),
+    status: applicant.status,
+    times_canceled: applicant.canceled,
+    resident: "R{applicant.resident}",
+    allowance: Allowance { id: "A{applicant.allowance}", valid: whole_month() },
+    availability,
+  }
+}
+
+test "the rules hold at the end of a run, however many plans it took" (
+  applicants: [Applicant; 5],
+  tables: [Few; 3],
+) {
+  families = List.filled_by(5, n => applicant_visit("V{n}", applicants[n]))
+  sessions = List.filled_by(3, day => Session { ..session_on(5 + day), free_tables: tables[day] })
+  with_closure(families, sessions, () => {
+    for n, applicant in applicants {
+      for day, answer in applicant.answers {
+        if answer is :barred { Peers.barred.push("V{n}:{sessions[day].id}") }
+      }
+    }
+
+    (call_list, _) = run_command("C1").stdout.cut_text("No call needed")
+    booked = copy Peers.visits
+    for n, visit in booked {
+      is_told = Peers.recipients().contains("phone-V{n}")
+      expect is_told == (visit.moves == 1 and visit.status is :confirmed)
+      expect call_list.contains("booking V{n}") == not (is_told or visit.status is :withdrawn)
+
+      others = booked.filter(other => other.id != visit.id and other.status is not :withdrawn)
+      relatives = others.filter(other => other.resident == visit.resident)
+      if visit.status is :withdrawn or relatives.any(other => other.allowance == visit.allowance) {
+        expect visit.moves == 0
+        continue
+      }
+
+      for day, session in sessions {
+        there = others.filter(other => other.session.id == session.id)
+        if visit.session.id == session.id {
+          expect applicants[n].answers[day] is :welcome and there.size < tables[day]
+          expect not there.any(other => other.resident == visit.resident)
+        } else if visit.moves == 0 and applicants[n].answers[day] is :welcome {
+          // They lost this session to families whose priority is at least their own.
+          ahead = there.filter(other => other.times_canceled >= visit.times_canceled)
+          expect ahead.size == tables[day] or ahead.any(other => other.resident == visit.resident)
+        }
+      }
+    }
   })
 }
