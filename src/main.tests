@@ -386,6 +386,20 @@ test "a record that can't be read is listed, and doesn't hold up the others" {
   })
 }
 
+test "a record that can't be read comes first on the list, and one with no allowed visit stays put" {
+  with_closure(
+    [Visit { ..visit_by("ann"), allowance: none }, visit_by("bob")],
+    [session_on(3)],
+    () => {
+      Peers.garbled = ["bob"]
+      run = run_command("C1")
+      expect run.stdout.starts_with("Call list: 2 families\n\nName unknown, booking bob")
+      expect run.stdout.contains("No new time. The booking has no allowed visit")
+      expect Peers.placements() == "ann:closed bob:closed"
+    },
+  )
+}
+
 test "a moved booking that can't be read back is listed without its new time" {
   with_closure([visit_by("ann")], [session_on(3)], () => {
     set_peer("messages", :down)
