@@ -161,11 +161,6 @@ proof fn entries_hide_sessions(families: [Family], other: Session, local: Zone) 
   claim changed.flat_map(family => settled_entry(family, local))
     == families.flat_map(family => settled_entry(family, local))
 
-  prove every family in families {
-    call_entry(with_unconfirmed_in(other, family), local) == call_entry(family, local)
-      and settled_entry(with_unconfirmed_in(other, family), local) == settled_entry(family, local)
-  }
-
   flat_map_same(
     changed,
     family => call_entry(family, local),
