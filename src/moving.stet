@@ -43,6 +43,9 @@ fn Progress.next_moves(edit self, closure: Closure, timing: Timing) -> List<Move
       }
   }
 
+  // The plan is followed as it stands, apart from the families whose last move is in doubt.
+  claim last plan.plan returned planned
+    and result == planned.filter(move => @setbacks.get(move.visit.id) is not some(:unconfirmed(_)))
   claim result.all_distinct(move => move.visit.id)
   claim every move in result { may_be_moved(move.visit, closure) }
 
@@ -78,6 +81,14 @@ fn Progress.next_moves(edit self, closure: Closure, timing: Timing) -> List<Move
 
 // Returns whether the server accepted the move.
 fn Progress.make_move(edit self, server: Bookings, move: Move) -> Bool {
+  // A session is only ruled out for a family if the server refused that move.
+  claim @refusals == old @refusals
+    or (Bookings.move(_, move) returned :refused
+      and @refusals
+        == old @refusals + [
+          Refusal { visit: move.visit.id, version: move.visit.version, session: move.session.id },
+        ])
+
   visit = move.visit
   match server.move(move) {
     :accepted => {
