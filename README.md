@@ -33,22 +33,42 @@ It saves nothing itself. After any failure, run it again and it finishes the job
 
 ## Who gets what
 
-Families that were canceled most often choose first, and then those with the longest journeys. Each gets the session that fits and is nearest to their old time, unless it's the last chance of a family that's still waiting and they have another. A session fits if the family is available, there's a table and a seat for everyone, it meets their access needs, it takes children if they have any, and the resident's allowed visit is still valid then.
+Families that were canceled most often choose first, and then those with the longest journeys. Each gets the session that fits and is nearest to their old time, unless it's the last chance of a family that's still waiting and they have another. A session fits if the family is available, there's a table and a seat for everyone, it meets their access needs, it takes children if they have any, and the resident's allowed visit is still valid then. It also has to leave them their notice and their journey, unless their time hasn't changed, and mustn't overlap another booking of the resident or a visitor. If two bookings name the same allowed visit, both go on the call list.
 
 ## What's proved
 
-These are about the records that the servers return.
+The proofs begin at the records that were read from the servers and at this machine's clock. They end at the arguments given to the HTTP client, and at the text that's printed. The numbers are those of the rules in [NOTES.md](NOTES.md).
 
+**Moves (1, 4, 5)**
 - Each move asks for the allowed visit that the booking already uses, and for the whole party, with each child's own adult in it.
+- A move is only asked for if the latest list shows the booking in a closed session and not withdrawn, and has no other booking that names its allowed visit. Withdrawn and unreadable ones don't count. A plan has at most one move for each visit.
 - Each move is to an open session that the allowed visit covers, that the family is available for, that meets their access needs, and that takes children if they have any.
+- Each plan is made for the time that the clock has just given. The clock is read again just before each move, and the session then hasn't begun, and leaves the family `--notice` and their journey unless their time hasn't changed. The HTTP client's retries of that request may come later.
 - A plan overfills no session, and puts no resident or visitor in two places at once.
-- A plan only leaves a family out if nothing fitted at their turn, when no family with lower priority had been given a place. That a good session is never judged not to fit is only tested.
-- A notice only goes out for a booking that was just read back as confirmed, in an open session, to the phone on that booking, and after the message server was asked for that notice and had none.
-- Of the families that reach the report, only those whose message was delivered or who withdrew are left off the call list.
+
+**Priority (6)**
+- Each plan is given all of the sessions, and every visit that may be moved and hasn't been refused five times.
+- A plan only leaves a family out if no session fitted at their turn, when no family with lower priority had been given a place. A session that the server refused them doesn't count. What fits is stated apart from the planner's code, and the two are proved to agree.
+- A plan's moves are sent in order, apart from those of families whose earlier move is in doubt, and none is sent after one that wasn't accepted.
+
+**Notices (2, 3)**
+- A notice only goes out for a booking that was just read back as confirmed, in an open session that its allowed visit covers, and whose allowed visit no other listed booking names, counted as above. It only goes after the message server was asked for that notice and had none.
+- Its request has the phone on that booking, that notice's id, and text that confirms the start, end and room of that booking's session, in the closure's time zone.
+- Two notices have the same id exactly when they're for the same move of the same booking.
+
+**The call list (2, 7)**
+- A confirmed time in the report comes from the record that was read back. The report's text would be the same whichever session each unconfirmed booking was in, so it can't show that time or room. This takes the order of the families, and the messages of failed calls, as given.
+- Every visit on the first list reaches the report. Only those whose own notice the message server reported as delivered, or who were read back as withdrawn, are left off the call list.
 
 ## What's only tested
 
 - That a visit is moved once and a notice is sent once, through lost replies, late requests, kills and two runs at once. **This depends on the servers:** one has to move a booking in one step and check its version, and the other has to send one message for each id. No real server has been tried.
-- That priority holds when a move fails and there's a new plan, and that every displaced family reaches the report.
-- Which of several sessions a family gets, how much notice they get, the wording and times in messages and the report, and reading the servers' replies.
+- That planned moves are in fact made and notices sent, and that priority holds from one plan to the next. Keeping a resident out of two places across plans relies on the server's `busy`.
+- That the bookings which a notice is compared with, for a shared allowed visit, are those that were last listed.
+- That each family in the report is printed, in order of urgency, that the message of a failed call gives away no time, and the exit codes.
+- Which of several sessions a family gets, the rest of the wording, how a time is written, how an id is put in a URL, and reading the servers' replies.
 - Size: 600 visits and 120 sessions take about 3 seconds against the stand-ins. Planning slows sharply beyond that, and 2,400 visits took 2 minutes.
+
+## What's checked as it runs
+
+- Each record's shape as it's read, that a list has no id twice, and that a booking that's read back is the one that was asked for.
