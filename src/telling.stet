@@ -130,8 +130,9 @@ pub fn await_deliveries(messenger: Messages, edit families: List<Family>, wait: 
 
   deadline = Clock.monotonic() + wait
   while families.any(family => family.awaits_delivery()) {
-    // Each round only adds news, so the same is true however many there have been.
     invariant families.size == (old families).size
+
+    // Each round only adds news, so the same is true however many there have been.
     invariant every at, family in families { is_followed_up((old families)[at], family) }
 
     time_left = deadline - Clock.monotonic()
