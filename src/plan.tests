@@ -95,6 +95,17 @@ test "a family that fits nowhere doesn't sway anyone's choice" {
   expect planned(families, [session_on(3), session_on(4)]) == "first:day4 third:day3"
 }
 
+test "a family doesn't give way to the lowest priority at the cost of one in between" {
+  families = [
+    Visit { ..visit_by("first"), times_canceled: 3 },
+    Visit { ..visit_by("second"), times_canceled: 2, availability: [hours(4, 0, 24)] },
+    Visit { ..visit_by("third"), times_canceled: 1, availability: [hours(4, 0, 24)] },
+    Visit { ..visit_by("last"), availability: [hours(3, 0, 24)] },
+  ]
+  expect planned(families, [session_on(3), Session { ..session_on(4), free_tables: 2 }])
+    == "first:day3 second:day4 third:day4"
+}
+
 test "a large plan fills every table" {
   families = List.filled_by(300, n => Visit { ..visit_by("family{n}"), journey_minutes: u32(n) })
   sessions =
