@@ -1,3 +1,4 @@
+import random
 import ./samples { adult, child, hours, march, session_on, usual_timing, visit_by }
 import ./visits { Original }
 
@@ -118,7 +119,8 @@ test "a large plan fills every table" {
 
 type Few = Int where 0 <= it <= 3
 
-data Applicant { canceled: Few, journey: Few, children: Few, resident: Few, days: List<Few> }
+// A family whose resident is none visits someone whom no other family does.
+data Applicant { canceled: Few, journey: Few, children: Few, resident: Few?, days: List<Few> }
 data Sitting { day: Few, tables: Few, seats: Few, allows_children: Bool }
 
 // Whether a family could have had a sitting beside these others, worked out from the README.
@@ -129,20 +131,19 @@ fn could_have(family: Applicant, at: Int, sittings: [Sitting], others: [(Applica
     and (family.children == 0 or sitting.allows_children)
     and there.size < sitting.tables
     and there.sum(((other, _)) => 1 + other.children) + 1 + family.children <= 2 * sitting.seats
-    and not others.any(
-      ((other, place)) => other.resident == family.resident and sittings[place].day == sitting.day
-    )
+    and (family.resident is none
+      or not others.any(
+        ((other, place)) => other.resident == family.resident and sittings[place].day == sitting.day
+      ))
 }
 
-test "each family is moved at most once, and is never left out for one with lower priority" (
-  applicants: List<Applicant>,
-  sittings: List<Sitting>,
-) {
+// The plan, as each move's position among the applicants and among the sittings.
+fn places(applicants: [Applicant], sittings: [Sitting]) -> List<(Int, Int)> {
   families = List.filled_by(applicants.size, n => Visit {
     ..visit_by("{n}"),
     times_canceled: applicants[n].canceled,
     journey_minutes: u32(applicants[n].journey),
-    resident: "{applicants[n].resident}",
+    resident: if applicants[n].resident is some(number) { "{number}" } else { "only-{n}" },
     visitors: [adult("{n}")] + List.filled_by(applicants[n].children, c => child("{n}.{c}", "{n}")),
     availability: applicants[n].days.map(day => hours(5 + day, 0, 24)),
   })
@@ -155,9 +156,18 @@ test "each family is moved at most once, and is never left out for one with lowe
     allows_children: sittings[n].allows_children,
   })
 
+  plan(families, Openings { sessions, timing: usual_timing() })
+    .map(move => (position(move.visit.id), position(move.session.id)))
+}
+
+fn position(id: Str) -> Int { id.to_int() else panic("each id here is a position") }
+
+test "each family is moved at most once, and is never left out for one with lower priority" (
+  applicants: List<Applicant>,
+  sittings: List<Sitting>,
+) {
   var placed = List<(Applicant, Int)>(), moved = Set<Int>()
-  for move in plan(families, Openings { sessions, timing: usual_timing() }) {
-    (who, place) = (try move.visit.id.to_int(), try move.session.id.to_int())
+  for (who, place) in places(applicants, sittings) {
     expect not moved.has(who) and could_have(applicants[who], place, sittings, placed)
     moved.add(who)
     placed.push((applicants[who], place))
@@ -169,5 +179,75 @@ test "each family is moved at most once, and is never left out for one with lowe
       ((other, _)) => (other.canceled, other.journey) >= (family.canceled, family.journey)
     )
     for place in 0..sittings.size { expect not could_have(family, place, sittings, ahead) }
+  }
+}
+
+// ## Crowded closures
+// There are about as many families as places, so who is left out depends on where the others go.
+
+fn few(edit rng: random.Rng) -> Few { Few(rng.below(4)) }
+
+// The families are in order of priority, and each can only come on some days.
+fn crowded_closure(edit rng: random.Rng) -> (List<Applicant>, List<Sitting>) {
+  applicants = List.filled_by(7, n => Applicant {
+    canceled: 3 - n / 4,
+    journey: 3 - n % 4,
+    children: rng.below(3),
+    resident: few(edit rng),
+    days: List.filled_by(1 + rng.below(3), _ => few(edit rng)),
+  })
+
+  sittings = List.filled_by(5, _ => Sitting {
+    day: few(edit rng),
+    tables: 1 + rng.below(3),
+    seats: 1 + rng.below(3),
+    allows_children: rng.below(4) > 0,
+  })
+
+  (applicants, sittings)
+}
+
+fn who_is_placed(applicants: [Applicant], sittings: [Sitting]) -> List<Int> {
+  places(applicants, sittings).map(((who, _)) => who)
+}
+
+test "whether a family gets a visit doesn't depend on anyone with lower priority" (seed: u32) {
+  var rng = random.new(seed)
+  for _ in 0..20 {
+    (applicants, sittings) = crowded_closure(edit rng)
+    placed = who_is_placed(applicants, sittings)
+    for count in 1..applicants.size {
+      expect placed.filter(who => who < count) == who_is_placed(applicants[..count], sittings)
+    }
+  }
+}
+
+// Whether families that are free on these days could all have a table, by trying every way.
+fn could_all_sit(days: [List<Few>], edit sittings: List<Sitting>) -> Bool {
+  first = days.first() else return true
+  for at in 0..sittings.size {
+    if sittings[at].tables == 0 or not first.has(sittings[at].day) { continue }
+    sittings[at].tables -= 1
+    is_possible = could_all_sit(days[1..], edit sittings)
+    sittings[at].tables += 1
+    if is_possible { return true }
+  }
+
+  false
+}
+
+test "if only tables are short, a family is placed whenever those ahead could make room" (
+  seed: u32,
+) {
+  var rng = random.new(seed)
+  for _ in 0..20 {
+    (drawn, roomy) = crowded_closure(edit rng)
+    applicants = drawn.map(family => Applicant { ..family, children: 0, resident: none })
+    var sittings = roomy.map(sitting => Sitting { ..sitting, seats: 3 })
+    placed = who_is_placed(applicants, sittings)
+    for who, family in applicants {
+      ahead = placed.filter(other => other < who).map(other => applicants[other].days)
+      expect placed.has(who) == could_all_sit(ahead + [family.days], edit sittings)
+    }
   }
 }
