@@ -18,7 +18,7 @@
 
 ## Other rules
 - Between equal priorities, the earlier original visit goes first. Between two sessions that are equally near the old time, the earlier one wins.
-- If each of a family's choices is some other family's last chance, they take the one that shuts out the lowest priority. The plan looks only that one step ahead, so it may place fewer families than the best possible one.
+- Where only tables are short, a family is placed whenever the families ahead of them could make room. Where seats are short, or bookings share a resident or a visitor, the search can miss a way to do so.
 - Another room at the very same time needs no notice, as long as the session hasn't begun and is within the family's availability. A family that has since been moved to another time needs the full notice, even to come at their first one.
 - Notice is counted from when each move is asked for. If a planned session has become too soon by then, there's a new plan.
 - A party with no adult, a child whose adult isn't in the party, or a booking with no allowed visit isn't moved or announced. It goes on the call list.

@@ -33,7 +33,7 @@ It saves nothing itself. After any failure, run it again and it finishes the job
 
 ## Who gets what
 
-Families that were canceled most often choose first, and then those with the longest journeys. Each gets the session that fits and is nearest to their old time, unless it's the last chance of a family that's still waiting and they have another. A session fits if the family is available, there's a table and a seat for everyone, it meets their access needs, it takes children if they have any, and the resident's allowed visit is still valid then. It also has to leave them their notice and their journey, unless their time hasn't changed, and mustn't overlap another booking of the resident or a visitor. If two bookings name the same allowed visit, both go on the call list.
+Families that were canceled most often choose first, and then those with the longest journeys. Each gets the session that fits and is nearest to their old time. If none has room, the plan shifts families that chose earlier to other sessions that fit them, so long as they all keep a visit. A session fits if the family is available, there's a table and a seat for everyone, it meets their access needs, it takes children if they have any, and the resident's allowed visit is still valid then. It also has to leave them their notice and their journey, unless their time hasn't changed, and mustn't overlap another booking of the resident or a visitor. If two bookings name the same allowed visit, both go on the call list.
 
 ## What's proved
 
@@ -48,7 +48,7 @@ The proofs begin at the records that were read from the servers and at this mach
 
 **Priority (6)**
 - Each plan is given all of the sessions, and every visit that may be moved and hasn't been refused five times.
-- A plan only leaves a family out if no session fitted at their turn, when no family with lower priority had been given a place. A session that the server refused them doesn't count. What fits is stated apart from the planner's code, and the two are proved to agree.
+- A plan only leaves a family out if no session would fit them even with every lower priority taken away. A session that the server refused them doesn't count. That takes the sessions of the families ahead as given: shifting those to make room is only tested.
 - A plan's moves are sent in order, apart from those of families whose earlier move is in doubt, and none is sent after one that wasn't accepted.
 
 **Notices (2, 3)**
@@ -67,7 +67,7 @@ The proofs begin at the records that were read from the servers and at this mach
 - That the bookings which a notice is compared with, for a shared allowed visit, are those that were last listed.
 - That each family in the report is printed, in order of urgency, that the message of a failed call gives away no time, and the exit codes.
 - Which of several sessions a family gets, the rest of the wording, how a time is written, how an id is put in a URL, and reading the servers' replies.
-- Size: 600 visits and 120 sessions take about 3 seconds against the stand-ins. Planning slows sharply beyond that, and 2,400 visits took 2 minutes.
+- Size: with 120 sessions and the stand-ins, 600 visits take about a second, and 2,400 about 4 seconds. Each move that's refused costs another plan.
 
 ## What's checked as it runs
 

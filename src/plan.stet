@@ -1,4 +1,5 @@
 // Decides which family gets which session. Nothing here calls a server.
+import ./seating { Party }
 import ./visits { Id, Session, Timing, Visit, can_attend, suits }
 
 // Only this module can make a Move, so every one that's sent has passed `suits`.
@@ -62,25 +63,33 @@ fn Openings.fits(self, visit: Visit, session: Session, moves: [Move]) -> Bool {
     and not @was_refused(visit, session)
 }
 
-fn Openings.has_place_for(self, visit: Visit, moves: [Move]) -> Bool {
-  @sessions.any(session => @fits(visit, session, moves))
-}
-
-// Returns the position of the first waiting family that would have no session left after this move,
-// but has one without it. If there's no such family, it returns how many are waiting.
-fn Openings.first_shut_out(self, move: Move, waiting: [Visit], moves: [Move]) -> Size {
-  after = moves + [move]
-  waiting.find_where(other => not @has_place_for(other, after) and @has_place_for(other, moves))
-    else waiting.size
-}
-
 fn distance(a: Moment, b: Moment) -> Duration {
   if a < b { b - a } else { a - b }
 }
 
-// Returns the session that's nearest to the family's original time, but passes over one that's the
-// last chance of a family that's still waiting. If they all are, the lowest priority gives way.
-fn Openings.choose(self, visit: Visit, waiting: [Visit], moves: [Move]) -> Session? {
+fn positions_where<T>(items: [T], is_wanted: fn(T) -> Bool) -> List<Size> {
+  var positions = List<Size>()
+  for at, item in items {
+    if is_wanted(item) { positions.push(at) }
+  }
+
+  positions
+}
+
+// What the search needs to know of a family. They'd like to be near their original time.
+fn Openings.party_of(self, visit: Visit, queue: [Visit]) -> Party {
+  choices = positions_where(@sessions, session => @fits(visit, session, [])).sorted_by(at => {
+    start = @sessions[at].time.start
+    (distance(start, visit.original.start), start)
+  })
+
+  relatives = positions_where(queue, other => other.id != visit.id and share_a_person(visit, other))
+  Party { seats: visit.visitors.size, choices, relatives }
+}
+
+// Takes the search's proposal if it fits. The plan's claims hold whatever is proposed, since a
+// family is only left out if no session fits.
+fn Openings.choose(self, visit: Visit, proposal: Size?, moves: [Move]) -> Session? {
   claim if result is some(session) {
     @sessions.has(session) and could_take(visit, session, self, moves)
   }
@@ -89,18 +98,8 @@ fn Openings.choose(self, visit: Visit, waiting: [Visit], moves: [Move]) -> Sessi
     every session in @sessions { not could_take(visit, session, self, moves) }
   }
 
-  nearest_first = @sessions
-    .filter(session => @fits(visit, session, moves))
-    .sorted_by(session => (distance(session.time.start, visit.original.start), session.time.start))
-
-  var best: Session? = none, most_spared = 0
-  for session in nearest_first {
-    spared = @first_shut_out(Move { visit: copy visit, session, timing: @timing }, waiting, moves)
-    if best is none or spared > most_spared { (best, most_spared) = (session, spared) }
-    if spared == waiting.size { break }
-  }
-
-  best
+  if proposal is some(at) and @fits(visit, @sessions[at], moves) { return @sessions[at] }
+  @sessions.first_where(session => @fits(visit, session, moves))
 }
 
 // Returns a move for each visit that can be placed, in order of priority.
@@ -127,6 +126,9 @@ pub fn plan(visits: [Visit], openings: Openings) -> List<Move> {
 
   queue = by_priority(visits)
   proof permutation_distinct(queue, visits, visit => visit.id)
+  proposals =
+    seating.arrange(queue.map(visit => openings.party_of(visit, queue)), openings.sessions)
+
   var moves = List<Move>()
   spec var turns: [Int] = []  // how many moves had been planned when each family's turn came
   for at, visit in queue {
@@ -145,7 +147,7 @@ pub fn plan(visits: [Visit], openings: Openings) -> List<Move> {
     }
 
     spec turns = turns + [moves.size]
-    session = openings.choose(visit, queue[at + 1..], moves) else continue
+    session = openings.choose(visit, proposals[at], moves) else continue
     moves.push(Move { visit, session, timing: openings.timing })
   }
 

@@ -107,6 +107,21 @@ test "a family doesn't give way to the lowest priority at the cost of one in bet
     == "first:day3 second:day4 third:day4"
 }
 
+test "several families shift to make room for a large party, and the others stay put" {
+  families = [
+    visit_by("ann"),
+    visit_by("bob"),
+    visit_by("cat"),
+    Visit {
+      ..visit_by("dee"),
+      visitors: [adult("dee"), child("kit", "dee"), child("lou", "dee")],
+      availability: [hours(3, 0, 24)],
+    },
+  ]
+  sessions = [3, 4].map(day => Session { ..session_on(day), free_tables: 4 })
+  expect planned(families, sessions) == "ann:day3 bob:day4 cat:day4 dee:day3"
+}
+
 test "a large plan fills every table" {
   families = List.filled_by(300, n => Visit { ..visit_by("family{n}"), journey_minutes: u32(n) })
   sessions =
@@ -211,13 +226,18 @@ fn who_is_placed(applicants: [Applicant], sittings: [Sitting]) -> List<Int> {
   places(applicants, sittings).map(((who, _)) => who)
 }
 
-test "whether a family gets a visit doesn't depend on anyone with lower priority" (seed: u32) {
+test "no family loses their visit because others with lower priority need one too" (seed: u32) {
   var rng = random.new(seed)
   for _ in 0..20 {
     (applicants, sittings) = crowded_closure(edit rng)
     placed = who_is_placed(applicants, sittings)
     for count in 1..applicants.size {
-      expect placed.filter(who => who < count) == who_is_placed(applicants[..count], sittings)
+      // If the rest of the queue changes anything, the first family that it affects gains a visit.
+      alone = who_is_placed(applicants[..count], sittings)
+      for who in 0..count {
+        if placed.has(who) and not alone.has(who) { break }
+        expect placed.has(who) == alone.has(who)
+      }
     }
   }
 }
@@ -250,4 +270,28 @@ test "if only tables are short, a family is placed whenever those ahead could ma
       expect placed.has(who) == could_all_sit(ahead + [family.days], edit sittings)
     }
   }
+}
+
+test "seats that are freed by a shift go first to a family that was left out earlier" {
+  parties: List<(Few, Few, List<Few>)> = [
+    (1, 3, [3, 1]),
+    (1, 2, [0]),
+    (1, 2, [1, 0, 2]),
+    (2, 2, [3, 2]),
+    (1, 1, [1, 0]),
+    (1, 1, [1, 0, 2]),
+    (1, 2, [2, 3]),
+  ]
+  applicants = parties.map(((children, resident, days)) => Applicant {
+    canceled: 0,
+    journey: 0,
+    children,
+    resident,
+    days,
+  })
+
+  rooms: List<(Few, Few, Few)> = [(0, 1, 1), (3, 3, 1), (1, 2, 2), (3, 2, 3), (2, 1, 1)]
+  sittings =
+    rooms.map(((day, tables, seats)) => Sitting { day, tables, seats, allows_children: true })
+  expect who_is_placed(applicants, sittings) == [0, 1, 2, 3, 4, 5]
 }
