@@ -197,6 +197,9 @@ test "a family that drops out of a later list is still told" {
 
 // ## Telling families
 
+// What staff can change about a booking without moving it.
+type Change = start | end | room | phone
+
 test "only a family that was moved is told, and a second run changes and sends nothing" {
   with_closure(ann_and_bob(), [session_on(3)], () => {
     _ = run_command("C1")
@@ -267,6 +270,24 @@ test "a family whose new room closes too is moved again, and gets a new notice" 
     Peers.visits[0].session.is_open = false
     _ = run_command("C1")
     expect Peers.placements() == "ann:day4" and Peers.recipients() == "phone-ann phone-ann"
+  })
+}
+
+test "a family whose message no longer matches their booking is called, and isn't sent another" {
+  with_closure([visit_by("ann")], [session_on(3)], () => {
+    expect run_command("C1").exit_code == 0
+
+    change = each(Change.all)
+    edit ann = Peers.visits[0]
+    match change {
+      :start => ann.session.time = hours(3, 9, 16)
+      :end => ann.session.time = hours(3, 14, 15)
+      :room => ann.session.room = "Annex"
+      :phone => ann.contact.phone = "corrected"
+    }
+
+    expect run_command("C1").stdout.starts_with("Call list: 1 family")
+    expect Peers.recipients() == "phone-ann"
   })
 }
 
