@@ -56,6 +56,18 @@ pub fn Servers.recipients(self) -> Text {
   @messages.map((_, message) => message.to).sorted().join(" ")
 }
 
+// Whether the latest message about this booking is on its phone, and has its present time and room.
+pub fn Servers.has_told(self, visit: Visit) -> Bool {
+  sent = @messages.values()
+  latest =
+    sent.last_where(message => message.text.ends_with("Booking {visit.id}.")) else return false
+  london = tzdata.load("Europe/London") else panic("that's a zone")
+  start = london.format("%a %-d %b %Y at %H:%M", visit.session.time.start)
+  end = london.format("%H:%M", visit.session.time.end)
+  visit.contact.phone == latest.to
+    and latest.text.contains("for {start} until {end}, in {visit.session.room}.")
+}
+
 // ## The bookings server
 
 fn Servers.others_of_resident(self, visit: Visit) -> List<Visit> {

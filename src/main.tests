@@ -718,3 +718,43 @@ test "the rules hold at the end of a run, however many plans it took" (
     }
   })
 }
+
+// ## Changes between runs
+
+type Event =
+  | retimes(start: Few, end: Few)
+  | changes_room(Few)
+  | changes_phone(Few)
+  | changes_status(Status)
+  | closes_room
+
+fn happen(event: Event) {
+  edit ann = Peers.visits[0]
+  match event {
+    :retimes(start, end) => ann.session.time = Period {
+      start: ann.session.time.start - 1h * start,
+      end: ann.session.time.end + 1h * end,
+    }
+    :changes_room(number) => ann.session.room = "Room {number}"
+    :changes_phone(number) => ann.contact.phone = if number == 0 { none } else { "phone-{number}" }
+    :changes_status(status) => ann.status = status
+    :closes_room => ann.session.is_open = false
+  }
+
+  ann.version += 1
+}
+
+test "whatever changes between runs, a family is spared a call just when they know their visit" (
+  events: [Event; 4],
+) {
+  with_closure([visit_by("ann")], List.filled_by(5, n => session_on(5 + n)), () => {
+    expect run_command("C1").exit_code == 0
+    for event in events {
+      happen(event)
+      is_spared = run_command("C1").exit_code == 0
+      ann = copy Peers.visits[0]
+      expect is_spared
+        == (ann.status is :withdrawn or (ann.status is :confirmed and Peers.has_told(ann)))
+    }
+  })
+}
