@@ -73,4 +73,8 @@ Sends the message, **unless it already has one with this id**, whatever that one
 
 ### `GET /messages/{id}`
 
-`{"status": "queued"}`, where the status is `queued`, `delivered` or `failed`. It's 404 if there's no such message.
+```json
+{"status": "queued", "to": "+447700900123", "text": "Sorry, your visit on …"}
+```
+
+The status is `queued`, `delivered` or `failed`. `to` and `text` are exactly those of the request that sent the message, so that they can be compared with the booking. It's 404 if there's no such message.

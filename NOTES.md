@@ -27,6 +27,6 @@
 - A refused move is tried in another session. After five refusals, the family goes on the call list.
 - A move that gets no clear answer isn't tried elsewhere in that run, and a place is kept for that family meanwhile.
 - A displaced visit that staff moved by hand is announced like any other. One whose original session has reopened goes on the call list.
-- A family counts as reached only once their message is delivered. A message that failed isn't sent again, even to a corrected number, and none is sent once the new visit has begun.
+- A family counts as reached only once their message is delivered, and only while the booking still has the time, room and phone number that it was sent with. Each move has one message, so none is sent again after a failure or an edit, even to a corrected number, and none is sent once the new visit has begun.
 - Messages are in English, and name neither the prison nor the resident. Times are in the closure's time zone, by the clock rules that were built into the program.
 - The call list is ordered by when each family would set off. The program doesn't know who has been phoned, so a later run lists them again.

@@ -58,7 +58,7 @@ The proofs begin at the records that were read from the servers and at this mach
 
 **The call list (2, 7)**
 - A confirmed time in the report comes from the record that was read back. The report's text would be the same whichever session each unconfirmed booking was in, so it can't show that time or room. This takes the order of the families, and the messages of failed calls, as given.
-- Every visit on the first list reaches the report. Only those whose own notice the message server reported as delivered, or who were read back as withdrawn, are left off the call list.
+- Every visit on the first list reaches the report. A family is only left off the call list if they withdrew, or the message server reported that their notice was delivered to the phone on the booking, with its present time and room.
 
 ## What's only tested
 

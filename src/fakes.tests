@@ -12,6 +12,8 @@ pub shared type Servers {
   // What someone else does just before the next move arrives.
   pub meanwhile: Interference? = none,
   pub messages: Map<Text, Message> = Map(),
+  // What another run sends under the same id, just before the next message arrives.
+  pub sent_meanwhile: Message? = none,
   // What becomes of messages to a phone, if they aren't delivered at once.
   pub phones: Map<Text, Text> = Map(),
   // Phones whose messages go unanswered, either after they're sent or before.
@@ -138,12 +140,19 @@ fn Servers.move(edit self, id: Str, request: PeerRequest) -> FakeResponse {
 fn Servers.delivery(self, id: Str) -> FakeResponse {
   message = @messages.get(id) else return FakeResponse { status: 404 }
   status = @phones.get(message.to) else "delivered"
-  FakeResponse { body: json.object().put("status", status).finish() }
+  FakeResponse {
+    body: json.object()
+      .put("status", status)
+      .put("to", message.to)
+      .put("text", message.text)
+      .finish(),
+  }
 }
 
 fn Servers.send(edit self, id: Str, request: PeerRequest) -> FakeResponse {
   message = json.try_decode<Message>(request.body) else panic("a message has all of its fields")
   if message.to == @loses_requests_for { return FakeResponse { status: 0 } }
+  if @sent_meanwhile.take() is some(earlier) { @messages[id] = earlier }
   if not @messages.has(id) { @deliver(id, message) }
   if message.to == @loses_replies_for { return FakeResponse { status: 0 } }
   @delivery(id)

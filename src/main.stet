@@ -23,13 +23,17 @@ claim before messages.Messages.send(_, booking, phone, _) inside telling.tell {
 
 // It only goes once the message server has said that it has no such notice.
 claim before messages.Messages.send(_, booking, _, _) inside telling.tell {
-  last messages.Messages.delivery(_, visit) returned none
-    and visit == booking.visit
+  last messages.Messages.delivery(_, asked, _) returned none
+    and asked == booking
     and not messages.Messages.send called
 }
 
 // Times are given by the clocks of the closure's own zone.
 claim before messages.Messages.send(_, _, _, local) {
+  any bookings.Bookings.closure(_) returned closure { local == closure.zone }
+}
+
+claim before messages.Messages.delivery(_, _, local) {
   any bookings.Bookings.closure(_) returned closure { local == closure.zone }
 }
 
@@ -40,12 +44,12 @@ claim before moving.move_all(_, first, _) {
 
 claim before telling.tell_all(_, _, all, _) { last moving.move_all returned moved and all == moved }
 
-claim before telling.await_deliveries(_, families, _) {
+claim before telling.await_deliveries(_, families, _, _) {
   last telling.tell_all returned told and families == told
 }
 
 claim before Report.of(families) {
-  any telling.await_deliveries(_, followed, _) returned _ { families == followed }
+  any telling.await_deliveries(_, followed, _, _) returned _ { families == followed }
 }
 
 claim before Report.text(listing, _) { last Report.of returned made and listing == made }
@@ -102,7 +106,7 @@ fn main() -> u8 {
   // Every place is secured before any message goes, so a slow message can't cost a family theirs.
   displaced = moving.move_all(server, closure, options.notice)
   var families = telling.tell_all(server, messenger, displaced, closure.zone)
-  telling.await_deliveries(messenger, edit families, options.wait)
+  telling.await_deliveries(messenger, edit families, options.wait, closure.zone)
 
   listing = Report.of(families)
   io.write_stdout(listing.text(closure.zone)) catch e {

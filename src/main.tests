@@ -286,8 +286,27 @@ test "a family whose message no longer matches their booking is called, and isn'
       :phone => ann.contact.phone = "corrected"
     }
 
-    expect run_command("C1").stdout.starts_with("Call list: 1 family")
+    run = run_command("C1")
+    expect run.stdout.starts_with("Call list: 1 family")
+    expect run.stdout.contains(
+      if change is :phone {
+        "went to a number that's no longer"
+      } else {
+        "gave a different time or room"
+      }
+    )
     expect Peers.recipients() == "phone-ann"
+  })
+}
+
+test "a family isn't taken for reached if another run's older notice got there first" {
+  with_closure([visit_by("ann")], [session_on(3)], () => {
+    expect run_command("C1").exit_code == 0
+    Peers.visits[0].session.room = "Annex"
+    older = Peers.messages.swap_remove("ann-1")
+    Peers.sent_meanwhile = older
+    expect run_command("C1").stdout
+      .contains("in Annex. Their message gave a different time or room.")
   })
 }
 

@@ -31,11 +31,16 @@ pub fn new_time(booking: Confirmed, local: Zone) -> Text {
   "{day_and_time(time.start, local)} until {local.format("%H:%M", time.end)}, in {visit.session.room}"
 }
 
+// How a notice ends. Later runs look for this in what was sent, so if it's reworded, every family
+// that has already been told goes on the call list.
+pub fn confirmation(booking: Confirmed, local: Zone) -> Text {
+  "confirmed for {new_time(booking, local)}. Booking {booking.visit.id}."
+}
+
 // Others may see a family's phone, so this names neither the prison nor the resident.
 pub fn text(booking: Confirmed, local: Zone) -> Text {
   claim result.ends_with("confirmed for {new_time(booking, local)}. Booking {booking.visit.id}.")
 
-  visit = booking.visit
-  "Sorry, your visit on {day_and_time(visit.original.start, local)} has had to move because a room "
-    + "is closed. It is now confirmed for {new_time(booking, local)}. Booking {visit.id}."
+  "Sorry, your visit on {day_and_time(booking.visit.original.start, local)} has had to move because "
+    + "a room is closed. It is now {confirmation(booking, local)}"
 }

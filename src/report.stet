@@ -69,6 +69,8 @@ fn reach_text(reach: Reach) -> Text {
     :sent(:delivered) => "Their message was delivered."
     :sent(:queued) => "Their message hasn't been delivered yet."
     :sent(:failed) => "Their message couldn't be delivered."
+    :sent(:had_other_details) => "Their message gave a different time or room."
+    :sent(:went_to_other_phone) => "Their message went to a number that's no longer on the booking."
     :perhaps_sent(problem) => "Their message may not have been sent ({problem})."
     :not_sent(problem) => "This run couldn't send them a message ({problem})."
     :no_phone => "There's no phone number to send a message to."

@@ -29,14 +29,12 @@ pub data Family { displaced: Displaced, outcome: Outcome }
 fn send_once(messenger: Messages, booking: Confirmed, local: Zone) -> Reach {
   // A message only counts as sent or delivered on the message server's word about this notice.
   claim if result is :sent(status) {
-    (any Messages.delivery(_, asked) returned answer {
-      asked == booking.visit and answer == status
-    })
+    (any Messages.delivery(_, asked, _) returned answer { asked == booking and answer == status })
       or (any Messages.send(_, sent, _, _) returned answer { sent == booking and answer == status })
   }
 
   visit = booking.visit
-  earlier = messenger.delivery(visit) catch e { return :not_sent(e.operator_message()) }
+  earlier = messenger.delivery(booking, local) catch e { return :not_sent(e.operator_message()) }
   if earlier is some(delivery) { return :sent(delivery) }
 
   if visit.session.time.start <= Clock.now() { return :too_late }
@@ -112,19 +110,24 @@ fn Family.awaits_delivery(self) -> Bool {
 }
 
 // If the message server has nothing to say, what was known before still stands.
-fn Family.checked_again(self, messenger: Messages) -> Family {
+fn Family.checked_again(self, messenger: Messages, local: Zone) -> Family {
   claim is_followed_up(self, result)
 
   :rebooked(booking, _) = @outcome else return self
   if not @awaits_delivery() { return self }
 
-  answer = messenger.delivery(booking.visit) catch _ { none }
+  answer = messenger.delivery(booking, local) catch _ { none }
   delivery = answer else return self
   Family { ..self, outcome: :rebooked(booking, :sent(delivery)) }
 }
 
 // Follows the messages that are still on their way, so that staff needn't call those that arrive.
-pub fn await_deliveries(messenger: Messages, edit families: List<Family>, wait: Duration) {
+pub fn await_deliveries(
+  messenger: Messages,
+  edit families: List<Family>,
+  wait: Duration,
+  local: Zone,
+) {
   claim families.size == (old families).size
   claim every at, family in families { is_followed_up((old families)[at], family) }
 
@@ -137,8 +140,11 @@ pub fn await_deliveries(messenger: Messages, edit families: List<Family>, wait: 
 
     time_left = deadline - Clock.monotonic()
     if time_left <= 0s or tasks.sleep(min(time_between_checks, time_left)) is not :woke { return }
-    families =
-      tasks.map(families, max_tasks: families_at_once, family => family.checked_again(messenger))
+    families = tasks.map(
+      families,
+      max_tasks: families_at_once,
+      family => family.checked_again(messenger, local),
+    )
   }
 }
 
@@ -151,7 +157,7 @@ spec fn is_followed_up(earlier: Family, later: Family) -> Bool {
       and earlier.outcome is :rebooked(booking, _)
       and later.outcome is :rebooked(same, :sent(status))
       and same == booking
-      and any Messages.delivery(_, asked) returned answer {
-        asked == booking.visit and answer == status
+      and any Messages.delivery(_, asked, _) returned answer {
+        asked == booking and answer == status
       })
 }

@@ -59,9 +59,9 @@ class Servers:
                 return self.move(self.visits[id], self.sessions[body["session"]], body), {}
             case "PUT", ["messages", id], "Bearer messages-token":
                 self.messages.setdefault(id, body)
-                return 200, {"status": "delivered"}
+                return 200, {"status": "delivered", **self.messages[id]}
             case "GET", ["messages", id], "Bearer messages-token" if id in self.messages:
-                return 200, {"status": "delivered"}
+                return 200, {"status": "delivered", **self.messages[id]}
         return 404, {}
 
     def move(self, visit, session, asked):
