@@ -323,6 +323,18 @@ test "a later run sends what the message server missed, unless the visit has beg
   })
 }
 
+test "a family that can't be told until it's too late to come is called" {
+  ann = Visit { ..visit_by("ann"), status: :pending, journey_minutes: 300 }
+  with_closure([ann], [session_on(3)], () => {
+    _ = run_command("C1")
+    wait(march(3, 14) - 10m - Clock.now())
+    Peers.visits[0].status = :confirmed
+
+    run = run_command("C1")
+    expect run.stdout.starts_with("Call list: 1 family") and Peers.recipients() == ""
+  })
+}
+
 test "a message that's queued only spares a call if it's delivered in time" {
   (delay, status, news, exit_code) = each(
     (20s, "delivered", "Their message was delivered.", 0),
