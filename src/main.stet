@@ -42,7 +42,9 @@ claim before moving.move_all(_, first, _) {
   last bookings.Bookings.closure returned closure and identical(first, closure)
 }
 
-claim before telling.tell_all(_, _, all, _) { last moving.move_all returned moved and all == moved }
+claim before telling.tell_all(_, _, all, _, _) {
+  last moving.move_all returned moved and all == moved
+}
 
 claim before telling.await_deliveries(_, families, _, _) {
   last telling.tell_all returned told and families == told
@@ -67,6 +69,11 @@ claim before io.write_stdout(bytes) {
 claim never uses bookings.Bookings.move except [moving.move_all]
 
 claim before moving.move_all(_, _, notice) {
+  any cli.read<Options>(_, _, _, _, _) returned options { notice == options.notice }
+}
+
+// Notices are held to the same --notice.
+claim before telling.tell_all(_, _, _, notice, _) {
   any cli.read<Options>(_, _, _, _, _) returned options { notice == options.notice }
 }
 
@@ -105,7 +112,7 @@ fn main() -> u8 {
 
   // Every place is secured before any message goes, so a slow message can't cost a family theirs.
   displaced = moving.move_all(server, closure, options.notice)
-  var families = telling.tell_all(server, messenger, displaced, closure.zone)
+  var families = telling.tell_all(server, messenger, displaced, options.notice, closure.zone)
   telling.await_deliveries(messenger, edit families, options.wait, closure.zone)
 
   listing = Report.of(families)

@@ -19,7 +19,7 @@ type Progress {
   refusals: List<Refusal> = [],
 }
 
-fn timing_now(notice: Duration) -> Timing {
+pub fn timing_now(notice: Duration) -> Timing {
   claim last Clock.now returned now and result.now == now and result.notice == notice
 
   Timing { now: Clock.now(), notice }

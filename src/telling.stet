@@ -3,8 +3,8 @@ import tasks
 import zone { Zone }
 import ./bookings { Bookings }
 import ./messages { Delivery, Messages }
-import ./moving { Displaced }
-import ./visits { Confirmed, Obstacle, Visit, has_allowance_to_itself }
+import ./moving { Displaced, timing_now }
+import ./visits { Confirmed, Obstacle, Timing, Visit, has_allowance_to_itself }
 
 // Enough that a server that hangs doesn't hold up the call list for long.
 const families_at_once = 8
@@ -26,7 +26,12 @@ pub type Outcome =
 
 pub data Family { displaced: Displaced, outcome: Outcome }
 
-fn send_once(messenger: Messages, booking: Confirmed, local: Zone) -> Reach {
+fn send_once(messenger: Messages, booking: Confirmed, notice: Duration, local: Zone) -> Reach {
+  // No message gives a family less warning than they need, however long ago they were moved.
+  claim before Messages.send(_, sent, _, _) {
+    last timing_now(notice) returned timing and is_fair_warning(sent.visit, timing)
+  }
+
   // A message only counts as sent or delivered on the message server's word about this notice.
   claim if result is :sent(status) {
     (any Messages.delivery(_, asked, _) returned answer { asked == booking and answer == status })
@@ -37,7 +42,8 @@ fn send_once(messenger: Messages, booking: Confirmed, local: Zone) -> Reach {
   earlier = messenger.delivery(booking, local) catch e { return :not_sent(e.operator_message()) }
   if earlier is some(delivery) { return :sent(delivery) }
 
-  if visit.session.time.start <= Clock.now() { return :too_late }
+  timing = timing_now(notice)
+  if visit.session.time.start <= timing.now { return :too_late }
   phone = visit.contact.number() else return :no_phone
   delivery = messenger.send(booking, phone, local) catch e {
     problem = e.operator_message()
@@ -53,6 +59,7 @@ fn tell(
   messenger: Messages,
   displaced: Displaced,
   listed: [Visit],
+  notice: Duration,
   local: Zone,
 ) -> Outcome {
   // The outcome is about the record that was read back for this family.
@@ -61,7 +68,7 @@ fn tell(
     last Bookings.visit returned visit
       and booking.visit == visit
       and has_allowance_to_itself(visit, listed)
-      and last send_once(_, booking, _) returned answer
+      and last send_once(_, booking, _, _) returned answer
       and answer == reach
   }
 
@@ -74,7 +81,7 @@ fn tell(
 
   visit = server.visit(displaced.id) catch e { return :unchecked(e.operator_message()) }
   match visit.standing(listed) {
-    :confirmed(booking) => :rebooked(booking, send_once(messenger, booking, local))
+    :confirmed(booking) => :rebooked(booking, send_once(messenger, booking, notice, local))
     :unsettled(obstacle) => :unsettled(visit, obstacle)
     :withdrawn => :withdrawn(visit)
   }
@@ -84,15 +91,17 @@ pub fn tell_all(
   server: Bookings,
   messenger: Messages,
   all: [Displaced],
+  notice: Duration,
   local: Zone,
 ) -> List<Family> {
   // Each family comes back, in order, with what `tell` found for them.
   claim result.map(family => family.displaced) == all
   claim every family in result {
-    any tell(_, _, displaced, _, _) returned outcome { family == Family { displaced, outcome } }
+    any tell(_, _, displaced, _, _, _) returned outcome { family == Family { displaced, outcome } }
   }
 
-  claim before tell(_, _, _, others, _) {
+  claim before send_once(_, _, warning, _) { warning == notice }
+  claim before tell(_, _, _, others, _, _) {
     every displaced in all {
       if displaced.visit is some(visit) { others.has(visit) }
     }
@@ -101,7 +110,7 @@ pub fn tell_all(
   listed = all.filter_map(displaced => displaced.visit)
   tasks.map(all, max_tasks: families_at_once, displaced => Family {
     displaced,
-    outcome: tell(server, messenger, displaced, listed, local),
+    outcome: tell(server, messenger, displaced, listed, notice, local),
   })
 }
 
@@ -149,6 +158,16 @@ pub fn await_deliveries(
 }
 
 // ## Terms for the claims
+
+// The family has their notice and their journey, unless they've only ever been expected at this
+// time.
+spec fn is_fair_warning(visit: Visit, timing: Timing) -> Bool {
+  start = visit.session.time.start
+  start > timing.now
+    and ((start - timing.now).micros()
+        >= timing.notice.micros() + 60_000_000 * visit.journey_minutes
+      or (start == visit.original.start and visit.moves <= 1))
+}
 
 // Nothing has changed, unless the message server has given news of this family's own notice.
 spec fn is_followed_up(earlier: Family, later: Family) -> Bool {
