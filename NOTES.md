@@ -6,6 +6,7 @@
 - **Should a family with no new time get a message too?** For now they don't. They go on the call list, so that a person gives them the bad news and can look for another time.
 - **Should a family with priority accept a later session so that another gets a visit at all?** For now they do, within the availability that they gave.
 - **May two bookings use the same allowed visit?** For now they may not, and the program doesn't choose between them. Neither is moved or announced, and both go on the call list until staff correct one or it's withdrawn. No place is kept for them meanwhile. It can only compare the readable visits of one closure, as they were last listed, so any other double use is for the bookings server to refuse.
+- **What if a new time is too soon by the time it can be announced?** An approval or an outage can hold a message up. For now it isn't sent once it would leave less than `--notice` and the journey. The booking stands, and the family goes on the call list with the time. A change of room alone is still sent, if that was the booking's only move.
 
 ## Rules that must always hold
 1. A moved visit uses exactly one of the resident's allowed visits, which no other booking uses.
@@ -20,7 +21,7 @@
 - Between equal priorities, the earlier original visit goes first. Between two sessions that are equally near the old time, the earlier one wins.
 - Where only tables are short, a family is placed whenever the families ahead of them could make room. Where seats are short, or bookings share a resident or a visitor, the search can miss a way to do so.
 - Another room at the very same time needs no notice, as long as the session hasn't begun and is within the family's availability. A family that has since been moved to another time needs the full notice, even to come at their first one.
-- Notice is counted from when each move is asked for. If a planned session has become too soon by then, there's a new plan.
+- Notice is counted from when each move is asked for, and again from when its message would go. If a planned session has become too soon to move to, there's a new plan.
 - A party with no adult, a child whose adult isn't in the party, or a booking with no allowed visit isn't moved or announced. It goes on the call list.
 - A visit whose record can't be read goes on the call list by its reference, and no place is kept for it. An unreadable session, an unknown time zone or an id that's listed twice stops the run from moving anyone.
 - A booking that awaits approval is moved, but its new time is neither sent nor shown until a later run finds it approved.

@@ -18,7 +18,7 @@ The output begins like this, with other dates:
 
     No call needed: 2 families
 
-- `--notice 24h` is the least warning that a family gets before they have to set off for a new time.
+- `--notice 24h` is the least warning that a family gets before they have to set off for a new time. If a message is held up past that, the family goes on the call list instead.
 - `--wait 1m` is how long it waits for messages to be delivered.
 
 It saves nothing itself. After any failure, run it again and it finishes the job. Two people can run it at once.
@@ -53,6 +53,7 @@ The proofs begin at the records that were read from the servers and at this mach
 
 **Notices (2, 3)**
 - A notice only goes out for a booking that was just read back as confirmed, in an open session that its allowed visit covers, and whose allowed visit no other listed booking names, counted as above. It only goes after the message server was asked for that notice and had none.
+- By the clock just before it goes, it leaves the family `--notice` and their journey, unless their time has never changed.
 - Its request has the phone on that booking, that notice's id, and text that confirms the start, end and room of that booking's session, in the closure's time zone.
 - Two notices have the same id exactly when they're for the same move of the same booking.
 

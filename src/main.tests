@@ -311,10 +311,10 @@ test "a family isn't taken for reached if another run's older notice got there f
 }
 
 test "a later run sends what the message server missed, unless the visit has begun" {
-  with_closure(ann_and_bob(), [session_on(3), session_on(4)], () => {
+  with_closure(ann_and_bob(), [session_on(3), session_on(5)], () => {
     set_peer("messages", :down)
     expect run_command("C1").stdout.count("This run couldn't send them a message") == 2
-    expect Peers.placements() == "ann:day3 bob:day4" and Peers.recipients() == ""
+    expect Peers.placements() == "ann:day3 bob:day5" and Peers.recipients() == ""
 
     set_peer("messages", :ok)
     wait(54h)
@@ -332,6 +332,32 @@ test "a family that can't be told until it's too late to come is called" {
 
     run = run_command("C1")
     expect run.stdout.starts_with("Call list: 1 family") and Peers.recipients() == ""
+  })
+}
+
+test "a message that was held up still has to leave the notice and the journey" {
+  (command, time_left, is_sent) = each(
+    ("C1", 24h + 30m + 5s, true),
+    ("C1", 24h + 30m - 1s, false),
+    ("C1 --notice 0s", 30m + 5s, true),
+    ("C1 --notice 0s", 30m - 1s, false),
+  )
+  with_closure([Visit { ..visit_by("ann"), moves: 1 }], [], () => {
+    session = session_in(time_left, "new")
+    Peers.visits[0].session = session
+    run = run_command(command)
+    expect (Peers.recipients() == "phone-ann") == is_sent
+    expect run.stdout.contains("so ask whether they can come") == not is_sent
+  })
+}
+
+test "a change of room is announced at short notice, unless another time came in between" {
+  (moves, recipients) = each((1, "phone-ann"), (2, ""))
+  with_closure([], [], () => {
+    session = session_in(10m, "same-time")
+    Peers.open_with([Visit { ..visit_during(session, "ann"), session, moves }], [])
+    _ = run_command("C1")
+    expect Peers.recipients() == recipients
   })
 }
 

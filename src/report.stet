@@ -74,6 +74,7 @@ fn reach_text(reach: Reach) -> Text {
     :perhaps_sent(problem) => "Their message may not have been sent ({problem})."
     :not_sent(problem) => "This run couldn't send them a message ({problem})."
     :no_phone => "There's no phone number to send a message to."
+    :short_notice => "That's too soon to leave to a message, so ask whether they can come."
     :too_late => "That time came before they were sent a message."
   }
 }

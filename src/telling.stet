@@ -16,6 +16,7 @@ pub type Reach =
   | perhaps_sent(problem: Text)
   | not_sent(problem: Text)
   | no_phone
+  | short_notice
   | too_late
 
 pub type Outcome =
@@ -32,6 +33,10 @@ fn send_once(messenger: Messages, booking: Confirmed, notice: Duration, local: Z
     last timing_now(notice) returned timing and is_fair_warning(sent.visit, timing)
   }
 
+  claim if result is :short_notice {
+    last timing_now(notice) returned timing and not is_fair_warning(booking.visit, timing)
+  }
+
   // A message only counts as sent or delivered on the message server's word about this notice.
   claim if result is :sent(status) {
     (any Messages.delivery(_, asked, _) returned answer { asked == booking and answer == status })
@@ -44,6 +49,7 @@ fn send_once(messenger: Messages, booking: Confirmed, notice: Duration, local: Z
 
   timing = timing_now(notice)
   if visit.session.time.start <= timing.now { return :too_late }
+  if not visit.can_be_warned(timing) { return :short_notice }
   phone = visit.contact.number() else return :no_phone
   delivery = messenger.send(booking, phone, local) catch e {
     problem = e.operator_message()

@@ -99,11 +99,22 @@ fn Visit.is_free_at(self, time: Period) -> Bool {
   @availability.any(period => period.covers(time)) and not @busy.any(busy => busy.overlaps(time))
 }
 
+fn Visit.has_notice_of(self, start: Moment, timing: Timing) -> Bool {
+  start - timing.now >= timing.notice + 1m * @journey_minutes
+}
+
 // A family needs notice before they set off, unless they were coming at that time anyway. One that
 // was moved before may or may not have heard, so both of their times have to agree.
 fn Visit.can_arrive_by(self, start: Moment, timing: Timing) -> Bool {
   was_coming = start == @original.start and start == @session.time.start
-  start > timing.now and (was_coming or start - timing.now >= timing.notice + 1m * @journey_minutes)
+  start > timing.now and (was_coming or @has_notice_of(start, timing))
+}
+
+// Whether it's still soon enough to send word of the session that the visit is in. After several
+// moves, a family that's back at their first time may have been told not to come then.
+pub fn Visit.can_be_warned(self, timing: Timing) -> Bool {
+  start = @session.time.start
+  (start == @original.start and @moves <= 1) or @has_notice_of(start, timing)
 }
 
 fn Session.admits(self, visit: Visit) -> Bool {
