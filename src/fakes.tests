@@ -11,6 +11,9 @@ pub shared type Servers {
   pub barred: List<Text> = [],
   // What someone else does just before the next move arrives.
   pub meanwhile: Interference? = none,
+  // Visits whose moves get a gateway's timeout, and only arrive at `let_late_moves_arrive`.
+  pub delays_moves_of: List<Text> = [],
+  pub late_moves: List<(Text, Asked)> = [],
   pub messages: Map<Text, Message> = Map(),
   // What another run sends under the same id, just before the next message arrives.
   pub sent_meanwhile: Message? = none,
@@ -102,7 +105,7 @@ fn Servers.visit(self, id: Str) -> FakeResponse {
   FakeResponse { body: @record(visit) }
 }
 
-data Asked is json.Json { version: Int, session: Text, allowance: Text, visitors: List<Text> }
+pub data Asked is json.Json { version: Int, session: Text, allowance: Text, visitors: List<Text> }
 
 fn Servers.move(edit self, id: Str, request: PeerRequest) -> FakeResponse {
   match @meanwhile.take() {
@@ -112,6 +115,16 @@ fn Servers.move(edit self, id: Str, request: PeerRequest) -> FakeResponse {
   }
 
   asked = json.try_decode<Asked>(request.body) else panic("a move has all of its fields")
+  if not @delays_moves_of.has(id) { return @carry_out(id, asked) }
+  @late_moves.push((id, asked))
+  FakeResponse { status: 504 }
+}
+
+pub fn Servers.let_late_moves_arrive(edit self) {
+  for (id, asked) in replace(edit @late_moves, []) { _ = @carry_out(id, asked) }
+}
+
+fn Servers.carry_out(edit self, id: Str, asked: Asked) -> FakeResponse {
   edit visit = @visits.first_where(each => each.id == id) else panic("the visit exists")
   edit session =
     @sessions.first_where(each => each.id == asked.session) else panic("the session exists")

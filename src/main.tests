@@ -175,6 +175,18 @@ test "a place is kept for a move that went unanswered, and the others go ahead" 
   })
 }
 
+test "a move that arrives late doesn't find its resident booked with another family" {
+  ann = visit_by("ann")
+  bob = Visit { ..visit_by("bob"), resident: ann.resident }
+  with_closure([ann, bob], [Session { ..session_on(3), free_tables: 2 }, session_on(4)], () => {
+    Peers.delays_moves_of = ["ann"]
+    Peers.barred = ["bob:day4"]
+    _ = run_command("C1")
+    Peers.let_late_moves_arrive()
+    expect Peers.placements() == "ann:day3 bob:closed"
+  })
+}
+
 test "if there can't be a new plan, no later family jumps the queue" {
   with_closure(ann_and_bob(), [session_on(3), session_on(4)], () => {
     Peers.barred = ["ann:day3"]
