@@ -75,16 +75,17 @@ pub fn Servers.has_told(self, visit: Visit) -> Bool {
 
 // ## The bookings server
 
-fn Servers.others_of_resident(self, visit: Visit) -> List<Visit> {
+fn Servers.others_of_same_people(self, visit: Visit) -> List<Visit> {
   @visits.filter(
-    other => other.resident == visit.resident
+    other => (other.resident == visit.resident
+        or other.visitors.any(one => visit.visitors.has(one)))
       and other.id != visit.id
       and other.status != :withdrawn
   )
 }
 
 fn Servers.record(self, visit: Visit) -> Text {
-  elsewhere = @others_of_resident(visit).filter(other => other.session.is_open)
+  elsewhere = @others_of_same_people(visit).filter(other => other.session.is_open)
   whole =
     json.encode(Visit { ..visit, busy: visit.busy + elsewhere.map(other => other.session.time) })
   if @garbled.has(visit.id) { whole.replace(`"visitors"`, `"people"`) } else { whole }

@@ -788,6 +788,46 @@ test "the rules hold at the end of a run, however many plans it took" (
   })
 }
 
+// Each of these families shares the resident or a visitor with the others.
+test "nobody is in two places at once, whichever moves arrive late" (
+  answers: [[Answer; 3]; 3],
+  is_late: [Bool; 3],
+  share_the_resident: Bool,
+) {
+  families = List.filled_by(3, n => {
+    applicant = Applicant {
+      canceled: 0,
+      resident: n,
+      allowance: n,
+      status: :confirmed,
+      answers: answers[n],
+    }
+
+    visit = applicant_visit("V{n}", applicant)
+    if share_the_resident {
+      Visit { ..visit, resident: "R" }
+    } else {
+      Visit { ..visit, visitors: [adult("gran")] }
+    }
+  })
+
+  sessions = List.filled_by(3, day => Session { ..session_on(5 + day), free_tables: 3 })
+  with_closure(families, sessions, () => {
+    for n, family in families {
+      if is_late[n] { Peers.delays_moves_of.push(family.id) }
+      for day, answer in answers[n] {
+        if answer is :barred { Peers.barred.push("V{n}:{sessions[day].id}") }
+      }
+    }
+
+    _ = run_command("C1")
+    Peers.let_late_moves_arrive()
+    for session in sessions {
+      expect Peers.visits.count(visit => visit.session.id == session.id) <= 1
+    }
+  })
+}
+
 // ## Changes between runs
 
 type Event =
