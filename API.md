@@ -61,6 +61,8 @@ One visit as it is now. A family is only told what this returns.
 
 **In one step,** the server moves the existing booking to the session, with these visitors and on the same allowance, and raises its `version` and `moves`. It answers 200. If `version` isn't the current one, or the session can't take the visit, it changes nothing and answers 409. So a request that's repeated or arrives late can't move a visit twice.
 
+It also has to answer 409 if the session overlaps the visit's `busy` as it is at that moment, or if another booking that isn't withdrawn uses the same allowance. One run can't see what another has in flight, or the bookings outside its closure.
+
 ## The message server
 
 ### `PUT /messages/{id}`

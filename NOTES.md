@@ -26,7 +26,7 @@
 - A visit whose record can't be read goes on the call list by its reference, and no place is kept for it. An unreadable session, an unknown time zone or an id that's listed twice stops the run from moving anyone.
 - A booking that awaits approval is moved, but its new time is neither sent nor shown until a later run finds it approved.
 - A refused move is tried in another session. After five refusals, the family goes on the call list.
-- A move that gets no clear answer isn't tried elsewhere in that run, and a place is kept for that family meanwhile.
+- A move that gets no clear answer isn't tried elsewhere in that run, and a place is kept for that family meanwhile. No other booking of its resident or visitors is moved to that time.
 - A displaced visit that staff moved by hand is announced like any other. One whose original session has reopened goes on the call list.
 - A family counts as reached only once their message is delivered, and only while the booking still has the time, room and phone number that it was sent with. Each move has one message, so none is sent again after a failure or an edit, even to a corrected number, and none is sent once the new visit has begun.
 - Messages are in English, and name neither the prison nor the resident. Times are in the closure's time zone, by the clock rules that were built into the program.

@@ -44,7 +44,7 @@ The proofs begin at the records that were read from the servers and at this mach
 - A move is only asked for if the latest list shows the booking in a closed session and not withdrawn, and has no other booking that names its allowed visit. Withdrawn and unreadable ones don't count. A plan has at most one move for each visit.
 - Each move is to an open session that the allowed visit covers, that the family is available for, that meets their access needs, and that takes children if they have any.
 - Each plan is made for the time that the clock has just given. The clock is read again just before each move, and the session then hasn't begun, and leaves the family `--notice` and their journey unless their time hasn't changed. The HTTP client's retries of that request may come later.
-- A plan overfills no session, and puts no resident or visitor in two places at once.
+- A plan overfills no session, and puts no resident or visitor in two places at once, even if an unanswered move from this run arrives late.
 
 **Priority (6)**
 - Each plan is given all of the sessions, and every visit that may be moved and hasn't been refused five times.

@@ -17,6 +17,7 @@ type Progress {
   listed: Map<Id, Visit?> = Map(),
   setbacks: Map<Id, Setback> = Map(),
   refusals: List<Refusal> = [],
+  in_doubt: List<Move> = [],
 }
 
 pub fn timing_now(notice: Duration) -> Timing {
@@ -35,6 +36,7 @@ fn Progress.next_moves(edit self, closure: Closure, timing: Timing) -> List<Move
   claim before plan.plan(waiting, openings) {
     openings.sessions == closure.sessions
       and openings.refusals == (old self).refusals
+      and openings.in_doubt == (old self).in_doubt
       and waiting.all_distinct(visit => visit.id)
       and every visit in closure.readable() {
         waiting.has(visit)
@@ -49,9 +51,10 @@ fn Progress.next_moves(edit self, closure: Closure, timing: Timing) -> List<Move
   claim result.all_distinct(move => move.visit.id)
   claim every move in result { may_be_moved(move.visit, closure) }
 
-  // Nobody who has been listed is forgotten.
+  // Nobody who has been listed is forgotten, and nor is a move that's in doubt.
   claim every id, _ in closure.visits { @listed.has(id) }
   claim every id, _ in (old self).listed { @listed.has(id) }
+  claim @in_doubt == old @in_doubt
 
   for id, record in closure.visits { @listed[id] = record }
 
@@ -63,7 +66,12 @@ fn Progress.next_moves(edit self, closure: Closure, timing: Timing) -> List<Move
   )
 
   // A move that's in doubt may still happen, so its family stays in the plan to keep them a place.
-  moves = plan.plan(waiting, Openings { sessions: closure.sessions, refusals: @refusals, timing })
+  moves = plan.plan(waiting, Openings {
+    sessions: closure.sessions,
+    refusals: @refusals,
+    in_doubt: @in_doubt,
+    timing,
+  })
 
   for visit in waiting {
     if @is_in_doubt(visit.id) { continue }
@@ -89,6 +97,10 @@ fn Progress.make_move(edit self, server: Bookings, move: Move) -> Bool {
           Refusal { visit: move.visit.id, version: move.visit.version, session: move.session.id },
         ])
 
+  // Later plans hear of each move that got no clear answer, and of no other.
+  claim last Bookings.move(_, move) returned answer
+    and @in_doubt == if answer is :unconfirmed(_) { old @in_doubt + [move] } else { old @in_doubt }
+
   visit = move.visit
   match server.move(move) {
     :accepted => {
@@ -99,7 +111,10 @@ fn Progress.make_move(edit self, server: Bookings, move: Move) -> Bool {
       @refusals.push(Refusal { visit: visit.id, version: visit.version, session: move.session.id })
       @setbacks[visit.id] = :refused
     }
-    :unconfirmed(problem) => @setbacks[visit.id] = :unconfirmed(problem)
+    :unconfirmed(problem) => {
+      @in_doubt.push(move)
+      @setbacks[visit.id] = :unconfirmed(problem)
+    }
   }
 
   false

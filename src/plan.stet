@@ -10,7 +10,12 @@ pub type Move { pub readonly visit: Visit, pub readonly session: Session, timing
 pub data Refusal { visit: Id, version: Int, session: Id }
 
 // What a plan has to work with.
-pub data Openings { sessions: List<Session>, refusals: List<Refusal> = [], timing: Timing }
+pub data Openings {
+  sessions: List<Session>,
+  refusals: List<Refusal> = [],
+  in_doubt: List<Move> = [],  // moves that got no clear answer, and may yet happen
+  timing: Timing,
+}
 
 // Sorts the families that were canceled most often first, and then those with the longest journeys.
 // The rest of the key only makes every run agree on the order.
@@ -60,6 +65,7 @@ fn Openings.fits(self, visit: Visit, session: Session, moves: [Move]) -> Bool {
   suits(visit, session, @timing)
     and has_room(session, visit, moves)
     and not moves.any(move => clashes(visit, session, move))
+    and not @in_doubt.any(move => move.visit.id != visit.id and clashes(visit, session, move))
     and not @was_refused(visit, session)
 }
 
@@ -113,6 +119,7 @@ pub fn plan(visits: [Visit], openings: Openings) -> List<Move> {
   }
 
   claim nobody_double_booked(result)
+  claim every move in result { is_clear_of(openings.in_doubt, move.visit, move.session) }
 
   // No visit gets two moves, which would use its one allowed visit twice.
   claim if visits.all_distinct(visit => visit.id) { result.all_distinct(move => move.visit.id) }
@@ -192,6 +199,13 @@ spec fn can_both_happen(a: Visit, a_session: Session, b: Visit, b_session: Sessi
     })
 }
 
+// Any of these moves could arrive late without putting one of this visit's people in two places.
+spec fn is_clear_of(in_doubt: [Move], visit: Visit, session: Session) -> Bool {
+  every move in in_doubt {
+    move.visit.id == visit.id or can_both_happen(move.visit, move.session, visit, session)
+  }
+}
+
 spec fn outranks(a: Visit, b: Visit) -> Bool {
   a.times_canceled > b.times_canceled
     or (a.times_canceled == b.times_canceled and a.journey_minutes > b.journey_minutes)
@@ -213,6 +227,7 @@ spec fn could_take(visit: Visit, session: Session, openings: Openings, earlier: 
     and tables_taken(session, earlier) + 1 <= session.free_tables
     and seats_taken(session, earlier) + visit.visitors.size <= session.free_seats
     and (every move in earlier { can_both_happen(move.visit, move.session, visit, session) })
+    and is_clear_of(openings.in_doubt, visit, session)
     and (every refusal in openings.refusals {
       (refusal.visit, refusal.version, refusal.session) != (visit.id, visit.version, session.id)
     })
