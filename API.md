@@ -29,6 +29,8 @@ A session:
 }
 ```
 
+`is_open` is false only if the session was canceled. One that's full or over is still open, or its visits would be moved.
+
 A visit takes one table, and one seat for each visitor. It has these fields:
 
 | Field | Meaning |

@@ -1,12 +1,14 @@
 # Notes
 
 ## Open questions about the spec
-- **What do the two servers look like?** The spec doesn't say, so API.md defines them. The rules below need two things of them: a move changes the existing booking in one step, and a message's id is only ever sent once.
+- **What do the two servers look like?** The spec doesn't say, so API.md defines them. The rules below need these things of them. A move changes the existing booking in one step, and is refused if it would double-book a person or an allowed visit. A message's id is only ever sent once, and its number and text can be read back.
 - **Do cancellations or journeys count for more?** For now, more earlier cancellations come first, and the longer journey decides between equals.
 - **Should a family with no new time get a message too?** For now they don't. They go on the call list, so that a person gives them the bad news and can look for another time.
 - **Should a family with priority accept a later session so that another gets a visit at all?** For now they do, within the availability that they gave.
 - **May two bookings use the same allowed visit?** For now they may not, and the program doesn't choose between them. Neither is moved or announced, and both go on the call list until staff correct one or it's withdrawn. No place is kept for them meanwhile. It can only compare the readable visits of one closure, as they were last listed, so any other double use is for the bookings server to refuse.
 - **What if a new time is too soon by the time it can be announced?** An approval or an outage can hold a message up. For now it isn't sent once it would leave less than `--notice` and the journey. The booking stands, and the family goes on the call list with the time. A change of room alone is still sent, if that was the booking's only move.
+- **Should a run give up when moves keep going unanswered?** For now it tries every family, since the trouble may be with one booking. Each costs about 15 seconds, so with 60 families the messages and the call list could wait 15 minutes.
+- **Should the call list show a new time that has itself been canceled?** For now it only shows the original time, and never a session that isn't confirmed. So if a family's new room closes too and there's no other place, staff aren't shown the time that the family is expecting.
 
 ## Rules that must always hold
 1. A moved visit uses exactly one of the resident's allowed visits, which no other booking uses.

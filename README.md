@@ -44,11 +44,11 @@ The proofs begin at the records that were read from the servers and at this mach
 - A move is only asked for if the latest list shows the booking in a closed session and not withdrawn, and has no other booking that names its allowed visit. Withdrawn and unreadable ones don't count. A plan has at most one move for each visit.
 - Each move is to an open session that the allowed visit covers, that the family is available for, that meets their access needs, and that takes children if they have any.
 - Each plan is made for the time that the clock has just given. The clock is read again just before each move, and the session then hasn't begun, and leaves the family `--notice` and their journey unless their time hasn't changed. The HTTP client's retries of that request may come later.
-- A plan overfills no session, and puts no resident or visitor in two places at once, even if an unanswered move from this run arrives late.
+- A plan overfills no session, and puts no resident or visitor in two places at once, even if one of the unanswered moves that it's told of arrives late.
 
 **Priority (6)**
 - Each plan is given all of the sessions, and every visit that may be moved and hasn't been refused five times.
-- A plan only leaves a family out if no session would fit them even with every lower priority taken away. A session that the server refused them doesn't count. That takes the sessions of the families ahead as given: shifting those to make room is only tested.
+- A plan only leaves a family out if no session would fit them even with every lower priority taken away. A session doesn't count if the server refused it to them, or if it clashes with an unanswered move. This takes the sessions of the families ahead as given: shifting those to make room is only tested.
 - A plan's moves are sent in order, apart from those of families whose earlier move is in doubt, and none is sent after one that wasn't accepted.
 
 **Notices (2, 3)**
@@ -64,7 +64,8 @@ The proofs begin at the records that were read from the servers and at this mach
 ## What's only tested
 
 - That a visit is moved once and a notice is sent once, through lost replies, late requests, kills and two runs at once. **This depends on the servers:** one has to move a booking in one step and check its version, and the other has to send one message for each id. No real server has been tried.
-- That planned moves are in fact made and notices sent, and that priority holds from one plan to the next. Keeping a resident out of two places across plans relies on the server's `busy`.
+- That planned moves are in fact made and notices sent, and that priority and unanswered moves carry over from one plan to the next. Keeping a resident out of two places across plans relies on the server's `busy`, and across runs on the server refusing the move.
+- That families are shifted to make room, and that none loses a visit because those with lower priority need one too.
 - That the bookings which a notice is compared with, for a shared allowed visit, are those that were last listed.
 - That each family in the report is printed, in order of urgency, that the message of a failed call gives away no time, and the exit codes.
 - Which of several sessions a family gets, the rest of the wording, how a time is written, how an id is put in a URL, and reading the servers' replies.
@@ -72,4 +73,5 @@ The proofs begin at the records that were read from the servers and at this mach
 
 ## What's checked as it runs
 
+- Each session that the search for a plan proposes. If it doesn't fit, the family gets one that does, if there is one.
 - Each record's shape as it's read, that a list has no id twice, and that a booking that's read back is the one that was asked for.

@@ -315,8 +315,7 @@ test "a family isn't taken for reached if another run's older notice got there f
   with_closure([visit_by("ann")], [session_on(3)], () => {
     expect run_command("C1").exit_code == 0
     Peers.visits[0].session.room = "Annex"
-    older = Peers.messages.swap_remove("ann-1")
-    Peers.sent_meanwhile = older
+    Peers.sent_meanwhile = Peers.messages.swap_remove("ann-1")
     expect run_command("C1").stdout
       .contains("in Annex. Their message gave a different time or room.")
   })

@@ -132,8 +132,9 @@ pub fn arrange(parties: [Party], sessions: [Session]) -> List<Size?> {
 
   var next: Size = 0
   while next < parties.size {
-    // Shifts can free seats that an earlier party needed. Those are its, so the queue goes back to
-    // it.
+    // Shifts can free the seats that an earlier party lacked, and then the queue goes back to it.
+    // That can't go on forever, since each time a party gains a place and none ahead of it loses
+    // one.
     if seating.admit(next) and seating.first_passed_over(next) is some(earlier) {
       for later in earlier..=next { seating.put(later, none) }
       next = earlier
